@@ -1,0 +1,9 @@
+import ./routine { Schedule, step_count }
+import ./step { Step }
+
+// A schedule that begins with these steps, and is filled up with one that never matters.
+pub fn schedule_of(first: [Step]) -> Schedule {
+  var schedule = [Step.pick_burrs; step_count]
+  for at, step in first { schedule[at] = step }
+  schedule
+}

@@ -1,0 +1,86 @@
+// Some steps need earlier ones, so not every routine can be carried out.
+import ./routine { Position, Routine, Schedule, step_count }
+import ./step { need }
+
+// Whether the step at this position has what it needs, from a kept step before it.
+pub fn is_supported(schedule: Schedule, routine: Routine, at: Position) -> Bool {
+  needed = need(schedule[at]) else return true
+  any earlier in 0..at { routine.kept[earlier] and schedule[earlier] == needed }
+}
+
+pub fn is_possible(schedule: Schedule, routine: Routine) -> Bool {
+  every at in 0..step_count { not routine.kept[at] or is_supported(schedule, routine, at) }
+}
+
+// The kept steps that can't be done, which are why a routine is impossible.
+pub fn stranded(schedule: Schedule, routine: Routine) -> List<Position> {
+  claim result.is_empty() == is_possible(schedule, routine)
+  claim every at in 0..step_count {
+    result.has(at) == (routine.kept[at] and not is_supported(schedule, routine, at))
+  }
+
+  routine.positions().filter(at => not is_supported(schedule, routine, at))
+}
+
+// A step is removable if it's kept and the routine can still be carried out without it.
+pub fn is_removable(schedule: Schedule, routine: Routine, at: Position) -> Bool {
+  routine.kept[at] and is_possible(schedule, routine.without(at))
+}
+
+// The nearest earlier step that would give this one what it needs.
+pub fn supplier(schedule: Schedule, at: Position) -> Position? {
+  claim if result is some(earlier) { earlier < at and need(schedule[at]) == schedule[earlier] }
+  claim if result is none {
+    every earlier in 0..at { need(schedule[at]) != schedule[earlier] }
+  }
+
+  needed = try need(schedule[at])
+  try schedule[..at].find_last_where(step => step == needed)
+}
+
+// Mends a routine by leaving out the steps that can't be done, and those that depend on them.
+pub fn without_stranded(schedule: Schedule, routine: Routine) -> Routine {
+  claim is_possible(schedule, result)
+  claim every at in 0..step_count {
+    result.kept[at] == (routine.kept[at] and is_supported(schedule, result, at))
+  }
+
+  var mended = copy routine
+  for at in 0..step_count {
+    if not is_supported(schedule, mended, at) { mended.kept[at] = false }
+  }
+
+  mended
+}
+
+// Mends a routine by putting back what its steps need, and what those need in turn.
+pub fn with_suppliers(schedule: Schedule, routine: Routine) -> Routine {
+  claim if is_possible(schedule, Routine.whole()) { is_possible(schedule, result) }
+  claim every at in 0..step_count {
+    if routine.kept[at] { result.kept[at] }
+  }
+
+  var mended = copy routine
+  for at in reverse 0..step_count {
+    invariant if is_possible(schedule, Routine.whole()) {
+      every later in at + 1..step_count {
+        not mended.kept[later] or is_supported(schedule, mended, later)
+      }
+    }
+
+    if not mended.kept[at] or is_supported(schedule, mended, at) { continue }
+    earlier = supplier(schedule, at) else {
+      prove not is_supported(schedule, Routine.whole(), at)
+      continue
+    }
+
+    spec before = mended
+    mended.kept[earlier] = true
+    prove is_supported(schedule, mended, at)
+    prove every other in 0..step_count {
+      if is_supported(schedule, before, other) { is_supported(schedule, mended, other) }
+    }
+  }
+
+  mended
+}

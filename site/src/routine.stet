@@ -1,0 +1,70 @@
+import ./step { Step }
+
+pub const step_count = 30
+
+pub type Position = Int where 0 <= it < step_count
+
+// A morning's steps, in the order in which they first happened. A step may come more than once.
+pub type Schedule = [Step; step_count]
+
+// A choice of steps from a schedule. It only says which are kept, so it has no way to reorder them.
+pub data Routine { kept: [Bool; step_count] }
+
+pub fn Routine.whole() -> Routine { Routine { kept: [true; step_count] } }
+
+pub fn Routine.empty() -> Routine { Routine { kept: [false; step_count] } }
+
+// Numbers that aren't positions are ignored.
+pub fn Routine.keeping(positions: [Int]) -> Routine {
+  claim every at in 0..step_count { result.kept[at] == positions.has(at) }
+
+  var routine = Routine.empty()
+  for at in 0..step_count { routine.kept[at] = positions.has(at) }
+  routine
+}
+
+pub fn Routine.size(self) -> Int { @kept.count(is_kept => is_kept) }
+
+pub fn Routine.positions(self) -> List<Position> {
+  claim every at in 0..step_count { result.has(at) == @kept[at] }
+  claim every i in 1..result.size { result[i - 1] < result[i] }
+
+  var positions = List<Position>()
+  for at in 0..step_count {
+    if @kept[at] { positions.push(at) }
+  }
+
+  positions
+}
+
+pub fn Routine.without(self, position: Position) -> Routine {
+  claim every at in 0..step_count { result.kept[at] == (@kept[at] and at != position) }
+
+  var rest = copy self
+  rest.kept[position] = false
+  rest
+}
+
+// The steps that a trial performs: the kept ones, in their original order.
+pub fn Routine.steps(self, schedule: Schedule) -> List<Step> {
+  claim result.size == @size()
+  claim every at in 0..step_count {
+    if @kept[at] {
+      result.get(@kept[..at].count(is_kept => is_kept)) == schedule[at]
+    }
+  }
+
+  var steps = List<Step>()
+  for at, is_kept in @kept {
+    invariant steps.size == @kept[..at].count(was_kept => was_kept)
+    invariant every earlier in 0..at {
+      if @kept[earlier] {
+        steps.get(@kept[..earlier].count(was_kept => was_kept)) == schedule[earlier]
+      }
+    }
+
+    if is_kept { steps.push(schedule[at]) }
+  }
+
+  steps
+}

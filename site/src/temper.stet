@@ -1,0 +1,92 @@
+// How a llama takes a list of steps. Nothing here has any state, so every trial has a fresh llama.
+import ./step { Step }
+
+// The steps that offend her when they come in this order, whatever else comes between them.
+pub type Grudge = List<Step> where it.size >= 1
+
+// Once the goat is in, he takes the next treat, and is then content.
+pub fn is_stolen(steps: [Step], at: Size) -> Bool {
+  require at < steps.size
+
+  steps[at].kind == :treat
+    and steps[..at].last_where(step => step == :goat or step.kind == :treat) == :goat
+}
+
+pub fn is_eaten(steps: [Step], at: Size) -> Bool {
+  require at < steps.size
+
+  steps[at].kind == :treat and not is_stolen(steps, at)
+}
+
+// The rule itself: these places hold the grudge's steps in order, and she eats no treat among them.
+spec fn offends_at(grudge: Grudge, steps: [Step], places: [Int]) -> Bool {
+  places.size == grudge.size
+    and (every i, at in places { 0 <= at < steps.size and steps[at] == grudge[i] })
+    and (every i in 0..places.size {
+      every j in 0..i { places[j] < places[i] }
+    })
+    and (every at in places[0]..=places[places.size - 1] { not is_eaten(steps, at) })
+}
+
+// The places of the steps that she's holding against you at the end. A treat makes her forget an
+// unfinished grudge, but once it's complete her mind is made up.
+pub fn slights(grudge: Grudge, steps: [Step]) -> List<Int> {
+  claim if result.size == grudge.size { offends_at(grudge, steps, result) }
+  claim every places: List<Int> {
+    if offends_at(grudge, steps, places) { result.size == grudge.size }
+  }
+
+  var held = List<Int>()
+  for at, step in steps {
+    invariant held.size < grudge.size
+    invariant every i, place in held { 0 <= place < at and steps[place] == grudge[i] }
+    invariant every i in 0..held.size {
+      every j in 0..i { held[j] < held[i] }
+    }
+
+    invariant if held.size > 0 {
+      every place in held[0]..at { not is_eaten(steps, place) }
+    }
+
+    // She's never behind any other way of finding the grudge in these steps.
+    invariant every places: List<Int> {
+      if offends_at(grudge, steps, places) { places[held.size] >= at }
+    }
+
+    if is_eaten(steps, at) {
+      held.clear()
+    } else if step == grudge[held.size] {
+      held.push(at)
+      if held.size == grudge.size { break }
+    }
+  }
+
+  held
+}
+
+pub fn is_offended(grudge: Grudge, steps: [Step]) -> Bool {
+  claim result == any places: List<Int> { offends_at(grudge, steps, places) }
+
+  slights(grudge, steps).size == grudge.size
+}
+
+pub fn sits(grudges: [Grudge], steps: [Step]) -> Bool {
+  // She's never unfair: she only sits if you really did every step of one of her grudges.
+  claim if result {
+    any grudge in grudges {
+      every step in grudge { steps.has(step) }
+    }
+  }
+
+  grudges.any(grudge => is_offended(grudge, steps))
+}
+
+// Whether the step here is a treat that makes her forget something. She hums when it does.
+pub fn is_forgiving(grudges: [Grudge], steps: [Step], at: Size) -> Bool {
+  require at < steps.size
+
+  earlier = steps[..at]
+  is_eaten(steps, at)
+    and not sits(grudges, earlier)
+    and grudges.any(grudge => not slights(grudge, earlier).is_empty())
+}

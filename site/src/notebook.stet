@@ -1,0 +1,130 @@
+// The record of one attempt at a morning. The player and the automatic search each keep one, so
+// they pay for their tries by the same rules.
+import ./morning { Morning, is_answer }
+import ./routine { Position, Routine, step_count }
+
+pub type Outcome = impossible | sits | stands
+
+pub data Trial { routine: Routine, does_sit: Bool }
+
+// What comes of giving a routine as the answer. She still sits without a spare step.
+pub type Verdict = impossible | stands | spare(Position) | accepted
+
+pub type Notebook {
+  pub readonly morning: Morning,
+  pub readonly trials: List<Trial>,  // Each of these cost a try.
+  pub readonly answer: Routine?,
+}
+  // Every trial was possible, and ended as it would with a fresh llama, whatever came before it.
+  claim every trial in @trials {
+    @morning.allows(trial.routine) and trial.does_sit == @morning.sits(trial.routine)
+  }
+  // Nobody pays twice for a routine, or at all for the whole morning, which they've already seen.
+  claim every i, trial in @trials {
+    trial.routine != Routine.whole() and every j in 0..i { @trials[j].routine != trial.routine }
+  }
+  claim if @answer is some(answer) { is_answer(@morning, answer) }
+
+pub fn Notebook.new(morning: Morning) -> Notebook { Notebook { morning, trials: [], answer: none } }
+
+pub fn Notebook.tries(self) -> Int { @trials.size }
+
+// How a routine ends, if that can be told without spending a try.
+pub fn Notebook.known(self, routine: Routine) -> Outcome? {
+  claim if result is some(outcome) { outcome == true_outcome(@morning, routine) }
+  claim (result is none)
+    == (@morning.allows(routine)
+      and routine != Routine.whole()
+      and every trial in @trials { trial.routine != routine })
+
+  if not @morning.allows(routine) { return :impossible }
+  if routine == Routine.whole() { return :sits }
+  trial = try @trials.first_where(earlier => earlier.routine == routine)
+  if trial.does_sit { :sits } else { :stands }
+}
+
+spec fn true_outcome(morning: Morning, routine: Routine) -> Outcome {
+  if not morning.allows(routine) {
+    :impossible
+  } else if morning.sits(routine) {
+    :sits
+  } else {
+    :stands
+  }
+}
+
+pub fn Notebook.replay(edit self, routine: Routine) -> ignorable Outcome {
+  claim result == true_outcome(@morning, routine)
+  claim @morning == old @morning and @answer == old @answer
+
+  // An impossible routine is free, and so is one that's been seen. Any other costs one try.
+  claim if result == :impossible { @trials == old @trials }
+  claim if (old self).known(routine) is none {
+    @trials == old @trials + [Trial { routine, does_sit: result == :sits }]
+  } else {
+    @trials == old @trials
+  }
+
+  if @known(routine) is some(outcome) { return outcome }
+  does_sit = @morning.sits(routine)
+  @trials.push(Trial { routine, does_sit })
+  if does_sit { :sits } else { :stands }
+}
+
+// Checks an answer by replaying it, and then replaying it without each step in turn. Those replays
+// cost what they always do, since a free check would give away what the trials are for.
+pub fn Notebook.submit(edit self, routine: Routine) -> Verdict {
+  claim (result == :accepted) == is_answer(@morning, routine)
+  claim if result == :accepted { @answer == routine } else { @answer == old @answer }
+  claim (result == :impossible) == not @morning.allows(routine)
+  claim if result == :impossible { @trials == old @trials }
+  claim if result == :stands { not @morning.sits(routine) }
+  claim if result is :spare(at) {
+    @morning.can_remove(routine, at) and @morning.sits(routine.without(at))
+  }
+
+  claim @morning == old @morning
+
+  match @replay(routine) {
+    :impossible => return :impossible
+    :stands => return :stands
+    :sits => {}
+  }
+
+  if @known_spare(routine) is some(at) { return :spare(at) }
+  for at in 0..step_count {
+    if routine.kept[at] and @replay(routine.without(at)) == :sits { return :spare(at) }
+  }
+
+  @answer = routine
+  :accepted
+}
+
+// A step that the trials so far already show she'll sit without.
+fn Notebook.known_spare(self, routine: Routine) -> Position? {
+  routine.positions().first_where(at => @known(routine.without(at)) == :sits)
+}
+
+// The most tries that giving this answer could cost.
+pub fn Notebook.cost_to_submit(self, routine: Routine) -> Int {
+  outcome = @known(routine)
+  if outcome == :impossible or outcome == :stands { return 0 }
+  own_cost = if outcome is none { 1 } else { 0 }
+  if @known_spare(routine) is not none { return own_cost }
+  own_cost + routine.positions().count(at => @known(routine.without(at)) is none)
+}
+
+// The shortest routine that's known to make her sit. Of equally short ones, it's the earliest.
+pub fn Notebook.shortest_sit(self) -> Routine {
+  claim @morning.allows(result) and @morning.sits(result)
+  claim every trial in @trials {
+    if trial.does_sit { result.size() <= trial.routine.size() }
+  }
+
+  var shortest = Routine.whole()
+  for trial in @trials {
+    if trial.does_sit and trial.routine.size() < shortest.size() { shortest = trial.routine }
+  }
+
+  shortest
+}

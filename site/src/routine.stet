@@ -45,6 +45,13 @@ pub fn Routine.without(self, position: Position) -> Routine {
   rest
 }
 
+// The earlier and the later half of the kept steps. An odd one goes in the earlier.
+pub fn Routine.halves(self) -> (Routine, Routine) {
+  positions = @positions().map(at => Int(at))
+  middle = positions.size.ceil_div(2)
+  (Routine.keeping(positions[..middle]), Routine.keeping(positions[middle..]))
+}
+
 // The steps that a trial performs: the kept ones, in their original order.
 pub fn Routine.steps(self, schedule: Schedule) -> List<Step> {
   claim result.size == @size()

@@ -1,5 +1,17 @@
 @import "stet/look";
 
-/* The build works out the page's colors from this one. `stet doc PAGE-PARTS.look` has the other settings, and the classes. */
-@palette { color: #2a5bd7 }
-:root { --ink: #33262b; }
+@palette { color: #c2366f; gray: warm }
+
+:root {
+  --ink: #33262b;
+  --paper: #fdf6e7;
+  --line: 2px solid var(--ink);
+  --radius: 10px;
+  --font-heading: "Iowan Old Style", "Palatino Linotype", Palatino, Georgia, "DejaVu Serif", serif;
+  --font-comic: "Chalkboard SE", "Comic Neue", "Comic Sans MS", "DejaVu Sans", sans-serif;
+}
+
+body { background: var(--paper); color: var(--ink); }
+
+/* The outline that every drawing has. */
+.inked { stroke: var(--ink); stroke-width: 3; stroke-linejoin: round; stroke-linecap: round; }

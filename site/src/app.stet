@@ -1,13 +1,13 @@
-import ./art/llama { Llama }
+import ./art/scene { Scene, Yard }
 import ./library
 
 const monday = library.story(1)
 
 view Page() {
-  <main>
+  scene = Scene { coat: monday.coat, done: monday.morning.schedule, pose: :sitting, mood: :haughty }
+
+  <main class="light">
     <h1>"Why the Llama Sat"</h1>
-    <svg viewBox="0 0 320 330" width="480" role="img" aria-label="{monday.llama} sits">
-      <Llama coat={monday.coat} wearing={monday.morning.schedule} pose={:sitting} mood={:haughty}/>
-    </svg>
+    <Yard scene={scene} width="480" aria-label="{monday.llama} sits"/>
   </main>
 }

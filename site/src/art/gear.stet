@@ -1,14 +1,14 @@
 // What a llama can wear or carry. Each piece is drawn where it belongs on her.
 import ../step { Step }
 
-const red = "#d9412f"
-const pink = "#e8508f"
-const gold = "#f6b93b"
-const teal = "#1f9e96"
-const green = "#5fa84a"
-const blue = "#4673c9"
-const leather = "#96552b"
-const straw = "#e2b866"
+pub const red: Literal = "#d9412f"
+pub const pink: Literal = "#e8508f"
+pub const gold: Literal = "#f6b93b"
+const teal: Literal = "#1f9e96"
+const green: Literal = "#5fa84a"
+const blue: Literal = "#4673c9"
+const leather: Literal = "#96552b"
+pub const straw: Literal = "#e2b866"
 
 // The pieces of each layer, from back to front.
 pub const behind: List<Step> = [:parasol, :guitar, :lantern]

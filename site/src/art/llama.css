@@ -1,10 +1,3 @@
-.llama {
-  stroke: var(--ink);
-  stroke-width: 3;
-  stroke-linejoin: round;
-  stroke-linecap: round;
-}
-
 .cream { --wool: #fff8ea; --shade: #ead9bb; --muzzle: #f5e3c8; }
 .caramel { --wool: #e9b677; --shade: #c98f4e; --muzzle: #fbe8cb; }
 .smoke { --wool: #d5d6de; --shade: #adafbe; --muzzle: #f5f3f1; }

@@ -21,7 +21,7 @@ pub view Llama(
   mood: Mood = :calm,
   loose: [Step] = [],
 ) {
-  <g class="llama {coat.name} {pose.name} {mood.name}">
+  <g class="llama inked {coat.name} {pose.name} {mood.name}">
     <ellipse class="shadow" cx="146" cy="310" rx="104" ry="9"/>
     <g class="legs">
       for i, x in [104, 196, 80, 172] key i {

@@ -5,13 +5,16 @@
 :root {
   --ink: #33262b;
   --paper: #fdf6e7;
+  --sat: #b02a63;
+  --stood: #14756f;
+  --refused: #b8361c;
   --line: 2px solid var(--ink);
   --radius: 10px;
   --font-heading: "Iowan Old Style", "Palatino Linotype", Palatino, Georgia, "DejaVu Serif", serif;
   --font-comic: "Chalkboard SE", "Comic Neue", "Comic Sans MS", "DejaVu Sans", sans-serif;
 }
 
-body { background: var(--paper); color: var(--ink); }
+:root, body { background: var(--paper); }
 
 /* The outline that every drawing has. */
 .inked { stroke: var(--ink); stroke-width: 3; stroke-linejoin: round; stroke-linecap: round; }

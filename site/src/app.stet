@@ -1,13 +1,15 @@
-import ./art/scene { Scene, Yard }
-import ./library
-
-const monday = library.story(1)
+import ./game { play }
+import ./views/board { Board }
+import ./views/stage { Stage }
 
 view Page() {
-  scene = Scene { coat: monday.coat, done: monday.morning.schedule, pose: :sitting, mood: :haughty }
+  live game = play(1)
 
-  <main class="light">
-    <h1>"Why the Llama Sat"</h1>
-    <Yard scene={scene} width="480" aria-label="{monday.llama} sits"/>
-  </main>
+  <div class="light page">
+    <header><h1>"Why the Llama Sat"</h1></header>
+    <main class="hunt">
+      <div class="watching"><Stage game={@game}/></div>
+      <div class="choosing"><Board game={@game}/></div>
+    </main>
+  </div>
 }

@@ -45,6 +45,13 @@ pub fn Routine.without(self, position: Position) -> Routine {
   rest
 }
 
+// Keeps or drops every step between these two, which may be given in either order.
+pub fn Routine.with_run(self, from: Position, to: Position, is_kept: Bool) -> Routine {
+  var changed = copy self
+  for at in min(from, to)..=max(from, to) { changed.kept[at] = is_kept }
+  changed
+}
+
 // The earlier and the later half of the kept steps. An odd one goes in the earlier.
 pub fn Routine.halves(self) -> (Routine, Routine) {
   positions = @positions().map(at => Int(at))

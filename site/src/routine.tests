@@ -11,3 +11,4 @@ test "a trial keeps the original order, however its steps were picked" {
 expect Routine.keeping([-1, 30]) == Routine.empty()
 expect Routine.whole().size() == 30
 expect Routine.keeping([2, 7, 29]).halves() == (Routine.keeping([2, 7]), Routine.keeping([29]))
+expect Routine.empty().with_run(4, 2, true).positions() == [2, 3, 4]

@@ -1,0 +1,21 @@
+// Ways for a page test to play, and to read the page back. Steps are numbered as on the cards.
+import test_tabs { BrowserTab, css }
+
+pub fn click_step(tab: BrowserTab, number: Int) {
+  tab.click(css(".cards li:nth-child({number}) button"))
+}
+
+pub fn keep_only(tab: BrowserTab, numbers: [Int]) {
+  tab.click("None")
+  for number in numbers { click_step(tab, number) }
+}
+
+pub fn kept(tab: BrowserTab) -> List<Int> {
+  tab.texts(css(".step[aria-pressed=true] .place")).filter_map(text => text.to_int())
+}
+
+pub fn headline(tab: BrowserTab) -> Text { tab.texts(css(".report h2")).join("") }
+
+pub fn detail(tab: BrowserTab) -> Text { tab.texts(css(".report p")).join("") }
+
+pub fn marks(tab: BrowserTab) -> List<Text> { tab.texts(css(".mark:not(:empty)")) }

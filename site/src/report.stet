@@ -1,0 +1,70 @@
+// What the page says about the chosen routine.
+import ./needs
+import ./notebook { Notebook }
+import ./routine { Position, Routine, Schedule }
+import ./story { Story }
+
+pub type Tone = neutral | sat | stood | refused
+
+pub data Report { tone: Tone, headline: Text, detail: Text }
+
+const most_gaps_named = 2
+
+pub fn of_routine(story: Story, notebook: Notebook, routine: Routine) -> Report {
+  steps = routine.size().with_noun("step", "steps")
+  if routine == Routine.whole() {
+    return Report {
+      tone: :sat,
+      headline: "Thirty ordinary steps, and {story.llama} sat.",
+      detail: "A few of them offended her. Leave some out, and replay the morning to find which.",
+    }
+  }
+
+  if routine == Routine.empty() {
+    return Report {
+      tone: :neutral,
+      headline: "No steps at all.",
+      detail: "Pick at least one to replay.",
+    }
+  }
+
+  (tone, headline, detail) = match notebook.known(routine) {
+    none => (Tone.neutral, "{steps}, not tried yet.", "Will a fresh {story.llama} sit, or stand?")
+    some(:impossible) => (
+      Tone.refused,
+      "That can't be done, so it costs no try.",
+      gaps(story.morning.schedule, routine),
+    )
+    some(:sits) => (
+      :sat,
+      "She sits, after {steps}.",
+      "A cause is in here. Trim it further, or give it as your answer.",
+    )
+    some(:stands) => (
+      :stood,
+      "She stands, after {steps}.",
+      "Either part of the cause is missing, or a treat made up for it.",
+    )
+  }
+
+  Report { tone, headline, detail }
+}
+
+// Says why a routine is impossible.
+fn gaps(schedule: Schedule, routine: Routine) -> Text {
+  stranded = needs.stranded(schedule, routine)
+  var sentences = stranded[..min(stranded.size, most_gaps_named)].map(at => gap(schedule, at))
+  others = stranded.size - sentences.size
+  if others > 0 {
+    sentences.push("{others.with_noun("more step is", "more steps are")} stuck too.")
+  }
+
+  sentences.join(" ")
+}
+
+fn gap(schedule: Schedule, at: Position) -> Text {
+  supplier = needs.supplier(schedule, at) else panic("the whole morning meets every need")
+  "{step_name(schedule, at)} needs {step_name(schedule, supplier)} first."
+}
+
+fn step_name(schedule: Schedule, at: Position) -> Text { "“{schedule[at].label}” ({at + 1})" }

@@ -1,0 +1,73 @@
+.board { display: grid; gap: 12px; align-content: start; }
+
+.tools { display: flex; flex-wrap: wrap; align-items: center; gap: 6px; }
+.tools span { font-weight: 700; margin-right: 2px; }
+
+.cards {
+  display: grid;
+  grid-template-columns: repeat(6, minmax(0, 1fr));
+  grid-auto-rows: 1fr;
+  gap: 10px 8px;
+  margin: 0;
+  padding: 0;
+  list-style: none;
+}
+
+.cards li { display: grid; margin: 0; }
+
+.step {
+  position: relative;
+  display: grid;
+  grid-template-rows: auto 1fr;
+  place-items: center;
+  gap: 0;
+  min-height: 98px;
+  padding: 8px 3px 4px;
+  border: var(--line);
+  border-radius: var(--radius);
+  background: white;
+  box-shadow: 0 3px 0 var(--ink);
+  color: var(--ink);
+  text-align: center;
+  user-select: none;
+  cursor: pointer;
+}
+
+.step svg { width: 50px; height: 50px; }
+.label { font-size: 0.8rem; line-height: 1.15; font-weight: 600; white-space: normal; }
+.place { position: absolute; top: 3px; left: 6px; font-size: 0.75rem; font-weight: 700; }
+.treat { background: #e3f4d2; }
+
+.step[aria-pressed="false"] {
+  border: 2px dashed #bfb09a;
+  background: none;
+  box-shadow: none;
+  color: #75675b;
+  translate: 0 3px;
+}
+
+.step[aria-pressed="false"] svg { filter: grayscale(1); opacity: 0.3; }
+.step[aria-pressed="false"] .label { font-weight: 400; text-decoration: line-through #bfb09a; }
+
+.stranded { border-color: var(--refused); box-shadow: 0 3px 0 var(--refused); background: #ffece6; }
+
+.mark {
+  position: absolute;
+  top: -8px;
+  right: -3px;
+  padding: 0 6px;
+  border-radius: 9px;
+  background: var(--ink);
+  color: white;
+  font-size: 0.7rem;
+  font-weight: 700;
+  line-height: 18px;
+  white-space: nowrap;
+}
+
+.mark:empty { display: none; }
+.stranded .mark { background: var(--refused); }
+
+@media (prefers-reduced-motion: no-preference) {
+  .step { transition: translate 0.08s, box-shadow 0.08s; }
+}

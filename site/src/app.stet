@@ -1,5 +1,6 @@
 import ./game { play }
 import ./views/board { Board }
+import ./views/controls { Controls }
 import ./views/stage { Stage }
 
 view Page() {
@@ -9,7 +10,7 @@ view Page() {
     <header><h1>"Why the Llama Sat"</h1></header>
     <main class="hunt">
       <div class="watching"><Stage game={@game}/></div>
-      <div class="choosing"><Board game={@game}/></div>
+      <div class="choosing"><Board game={@game}/><Controls game={@game}/></div>
     </main>
   </div>
 }

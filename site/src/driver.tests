@@ -1,5 +1,5 @@
 // Ways for a page test to play, and to read the page back. Steps are numbered as on the cards.
-import test_tabs { BrowserTab, css }
+import test_tabs { BrowserTab, css, wait }
 
 pub fn click_step(tab: BrowserTab, number: Int) {
   tab.click(css(".cards li:nth-child({number}) button"))
@@ -19,3 +19,11 @@ pub fn headline(tab: BrowserTab) -> Text { tab.texts(css(".report h2")).join("")
 pub fn detail(tab: BrowserTab) -> Text { tab.texts(css(".report p")).join("") }
 
 pub fn marks(tab: BrowserTab) -> List<Text> { tab.texts(css(".mark:not(:empty)")) }
+
+pub fn tries(tab: BrowserTab) -> Int? { tab.texts(css(".tries strong")).join("").to_int() }
+
+// Replays what's kept, and watches it to the end.
+pub fn replay(tab: BrowserTab) {
+  tab.click("Replay")
+  wait(10s)
+}

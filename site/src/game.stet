@@ -6,23 +6,72 @@ import ./report
 import ./routine { Position, Routine }
 import ./staging
 
+// A replay that's being acted out. Its try is paid for before it starts, so the page goes on
+// showing the notebook from `before`, which doesn't give away the ending.
+data Showing { before: Notebook, steps_done: Int = 0 }
+
 pub helper play(number: Number) {
   pub live story = library.story(number)
-  pub live notebook = Notebook(@story.morning)
   pub var routine = Routine.whole()
+  var latest = Notebook(@story.morning)
+  var showing: Showing? = none
 
+  pub live is_replaying = @showing is not none
+  pub live notebook = @showing?.before else @latest
   pub live outcome = @notebook.known(@routine)
-  pub live scene = staging.at_rest(@story, @routine, @outcome)
-  pub live report = report.of_routine(@story, @notebook, @routine)
+  pub live can_replay = @routine != Routine.empty() and @outcome != :impossible
 
   // What has been seen to happen in this routine, which is nothing until it's been tried.
-  pub live seen = if @outcome is some(:sits | :stands) {
+  pub live seen = if @showing is some(showing) {
+    events(@story.morning, @routine)[..showing.steps_done].list()
+  } else if @outcome is some(:sits | :stands) {
     events(@story.morning, @routine)
   } else {
     []
   }
 
-  pub fn choose(routine: Routine) { @routine = routine }
+  pub live scene = if @is_replaying {
+    staging.mid_replay(@story, @seen)
+  } else {
+    staging.at_rest(@story, @routine, @outcome)
+  }
+
+  pub live report = if @is_replaying {
+    report.of_replay(@story)
+  } else {
+    report.of_routine(@story, @notebook, @routine)
+  }
+
+  pub fn choose(routine: Routine) {
+    skip_replay()
+    @routine = routine
+  }
 
   pub fn toggle(at: Position) { choose(@routine.with_run(at, at, not @routine.kept[at])) }
+
+  pub fn replay() {
+    if @is_replaying or not @can_replay { return }
+    before = @latest
+    @latest.replay(@routine)
+    if not Window.matches_media("(prefers-reduced-motion: reduce)") { act_out(before) }
+  }
+
+  pub fn skip_replay() {
+    act_out.stop()
+    @showing = none
+  }
+
+  action act_out(before: Notebook) {
+    restart if running
+
+    @showing = Showing { before }
+    await sleep(staging.opening_pause)
+    all = events(@story.morning, @routine)
+    for i, event in all {
+      if edit @showing is some(showing) { showing.steps_done = i + 1 }
+      await sleep(staging.time_for(event, all.size))
+    }
+
+    @showing = none
+  }
 }

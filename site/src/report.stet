@@ -50,6 +50,14 @@ pub fn of_routine(story: Story, notebook: Notebook, routine: Routine) -> Report 
   Report { tone, headline, detail }
 }
 
+pub fn of_replay(story: Story) -> Report {
+  Report {
+    tone: :neutral,
+    headline: "Replaying the morning…",
+    detail: "This is a fresh {story.llama}, who remembers nothing.",
+  }
+}
+
 // Says why a routine is impossible.
 fn gaps(schedule: Schedule, routine: Routine) -> Text {
   stranded = needs.stranded(schedule, routine)

@@ -49,7 +49,8 @@
 .step[aria-pressed="false"] svg { filter: grayscale(1); opacity: 0.3; }
 .step[aria-pressed="false"] .label { font-weight: 400; text-decoration: line-through #bfb09a; }
 
-.stranded { border-color: var(--refused); box-shadow: 0 3px 0 var(--refused); background: #ffece6; }
+.now { background: #ffe59a; translate: 0 -3px; box-shadow: 0 6px 0 var(--ink); }
+.stuck { border-color: var(--refused); box-shadow: 0 3px 0 var(--refused); background: #ffece6; }
 
 .mark {
   position: absolute;
@@ -66,7 +67,8 @@
 }
 
 .mark:empty { display: none; }
-.stranded .mark { background: var(--refused); }
+.stranded { background: var(--refused); }
+.hummed { background: var(--sat); }
 
 @media (prefers-reduced-motion: no-preference) {
   .step { transition: translate 0.08s, box-shadow 0.08s; }

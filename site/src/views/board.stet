@@ -1,7 +1,7 @@
 // The thirty steps, as cards to keep or leave out.
 import ../art/picture { Picture }
 import ../game { play }
-import ../needs
+import ../marks
 import ../routine { Position, Routine }
 
 pub view Board(game: play) {
@@ -36,10 +36,11 @@ view Card(game: play, at: Position, ...button) {
   schedule = game.story.morning.schedule
   step = schedule[at]
   is_kept = game.routine.kept[at]
-  is_stranded = is_kept and not needs.is_supported(schedule, game.routine, at)
+  mark = marks.at(game.notebook, game.routine, game.seen, at)
   <button
     class="plain step {step.kind.name}"
-    class.stranded={is_stranded}
+    class.stuck={mark == :stranded}
+    class.now={game.scene.now?.position == at}
     aria-label="{at + 1}. {step.label}"
     aria-describedby="mark-{at}"
     aria-pressed={if is_kept { "true" } else { "false" }}
@@ -48,8 +49,6 @@ view Card(game: play, at: Position, ...button) {
     <span class="place">{at + 1}</span>
     <svg viewBox="-30 -30 60 60" aria-hidden="true"><Picture step={step} size={60}/></svg>
     <span class="label">{step.label}</span>
-    <span class="mark" id="mark-{at}">
-      if is_stranded and needs.supplier(schedule, at) is some(supplier) { "needs {supplier + 1}" }
-    </span>
+    <span class="mark {mark.name}" id="mark-{at}">{marks.text(mark, schedule, at)}</span>
   </button>
 }

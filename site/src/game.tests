@@ -1,0 +1,71 @@
+import test_tabs { css, open_blank_tab, open_tab, wait }
+import ./driver { click_step, headline, keep_only, replay, tries }
+
+with test_tabs
+
+test "a replay acts out the kept steps in their original order, and then tells the ending" {
+  tab = open_tab("/")
+  keep_only(tab, [22, 10])
+  tab.click("Replay")
+  expect tab.count(css(".yard .piece")) == 0
+  wait(400ms)
+  expect tab.texts(css(".step.now .label")) == ["Put on her hat"]
+  expect tab.count(css(".yard .llama [data-gear=hat]")) == 1
+  wait(500ms)
+  expect tab.texts(css(".step.now .label")) == ["Take her photo"]
+  expect headline(tab) == "Replaying the morning…" and tab.count(css(".yard .sitting")) == 0
+  wait(1s)
+  expect headline(tab) == "She sits, after 2 steps." and tab.count(css(".yard .sitting")) == 1
+  expect tries(tab) == 1
+}
+
+test "the same two steps in the other order don't offend her" {
+  tab = open_tab("/")
+  keep_only(tab, [3, 10])
+  replay(tab)
+  expect headline(tab) == "She stands, after 2 steps." and tab.count(css(".yard .walking")) == 1
+}
+
+test "only a new routine costs a try, as the button says" {
+  tab = open_tab("/")
+  expect tab.texts(css("#replay-cost")) == ["free"]
+  replay(tab)
+  tab.click("First half")
+  expect tab.texts(css("#replay-cost")) == ["1 try"] and tries(tab) == 0
+  replay(tab)
+  expect tab.texts(css("#replay-cost")) == ["free"]
+  replay(tab)
+  expect tries(tab) == 1
+}
+
+test "an impossible or an empty routine can't be paid for" {
+  tab = open_tab("/")
+  expect not tab.is_disabled("Replay")
+  tab.click("Second half")
+  expect tab.is_disabled("Replay")
+  tab.click("None")
+  expect tab.is_disabled("Replay") and tries(tab) == 0
+}
+
+test "a replay that's skipped or interrupted still costs exactly one try" {
+  tab = open_tab("/")
+  tab.click("First half")
+  tab.click("Replay")
+  tab.click("Skip to the end")
+  expect headline(tab) == "She stands, after 15 steps." and tries(tab) == 1
+  click_step(tab, 1)
+  tab.click("Replay")
+  wait(2s)
+  tab.click("None")
+  wait(10s)
+  expect headline(tab) == "No steps at all." and tries(tab) == 2
+}
+
+test "with reduced motion, the ending comes at once" {
+  tab = open_blank_tab()
+  tab.set_reduced_motion(true)
+  tab.visit("/")
+  tab.click("First half")
+  tab.click("Replay")
+  expect headline(tab) == "She stands, after 15 steps."
+}

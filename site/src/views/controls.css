@@ -1,0 +1,17 @@
+.controls { display: grid; grid-template-columns: auto 1fr 1fr; align-items: center; gap: 10px; }
+
+.tries { min-width: 5.5rem; margin: 0; }
+.tries strong { font: 700 2rem/1 var(--font-heading); font-variant-numeric: lining-nums; }
+
+.big {
+  gap: 10px;
+  height: 56px;
+  border: var(--line);
+  box-shadow: 0 3px 0 var(--ink);
+  font-size: 1.05rem;
+  font-weight: 700;
+}
+
+.big span { display: grid; line-height: 1.15; text-align: left; }
+.big small { color: inherit; font-size: 0.78rem; font-weight: 400; }
+.big:active, .big:disabled { translate: 0 3px; box-shadow: none; }

@@ -1,0 +1,39 @@
+// The buttons that can cost a try. Each says beforehand what it will cost.
+import icons { Icon }
+import ../game { play }
+
+pub view Controls(game: play) {
+  <div class="controls">
+    <p class="tries">
+      <strong>{game.notebook.tries()}</strong> if game.notebook.tries() == 1 {
+        " try"
+      } else {
+        " tries"
+      }
+    </p>
+    <ReplayButton game={game}/>
+  </div>
+}
+
+view ReplayButton(game: play) {
+  <button
+    class="primary big"
+    aria-label={if game.is_replaying { "Skip to the end" } else { "Replay" }}
+    aria-describedby="replay-cost"
+    disabled={not game.can_replay}
+    on.click={if game.is_replaying { game.skip_replay() } else { game.replay() }}
+  >
+    if game.is_replaying {
+      <Icon name={icons.fast_forward}/>
+      <span>"Skip to the end"</span>
+    } else {
+      <Icon name={icons.play}/>
+      <span>
+        "Replay"
+        <small id="replay-cost">
+          if game.can_replay and game.outcome is none { "1 try" } else { "free" }
+        </small>
+      </span>
+    }
+  </button>
+}

@@ -2,6 +2,7 @@ import ./game { play }
 import ./views/board { Board }
 import ./views/controls { Controls }
 import ./views/stage { Stage }
+import ./views/trials { Logbook }
 
 view Page() {
   live game = play(1)
@@ -9,7 +10,7 @@ view Page() {
   <div class="light page">
     <header><h1>"Why the Llama Sat"</h1></header>
     <main class="hunt">
-      <div class="watching"><Stage game={@game}/></div>
+      <div class="watching"><Stage game={@game}/><Logbook game={@game}/></div>
       <div class="choosing"><Board game={@game}/><Controls game={@game}/></div>
     </main>
   </div>

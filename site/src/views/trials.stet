@@ -1,0 +1,80 @@
+// Lists of trials, each drawn as a row of thirty cells.
+import ../events { events }
+import ../game { play }
+import ../morning { Morning }
+import ../notebook { Trial }
+import ../routine { Position, Routine }
+
+const cell_pitch = 10
+const cells_in_group = 6
+const group_gap = 5
+
+// The player's own trials, newest first. Choosing one brings its steps back.
+pub view Logbook(game: play) {
+  shortest = game.notebook.shortest_sit()
+
+  <section class="logbook" aria-labelledby="logbook-title">
+    <header>
+      <h2 id="logbook-title">"Notebook"</h2>
+      <button class="small" disabled={game.routine == shortest} on.click={game.choose(shortest)}>
+        "Back to the shortest sit"
+      </button>
+    </header>
+    <ol class="trials">
+      for i, trial in reverse game.notebook.trials key i {
+        <Entry game={game} label="{i + 1}" name="Try {i + 1}" trial={trial}/>
+      }
+      <Entry
+        game={game}
+        label="–"
+        name="The whole morning"
+        trial={Trial { routine: Routine.whole(), does_sit: true }}
+      />
+    </ol>
+    if game.notebook.tries() == 0 {
+      <p class="hint">"Each replay is noted here. Looking at one again is free."</p>
+    }
+  </section>
+}
+
+view Entry(game: play, label: Str, name: Str, trial: Trial) {
+  <li>
+    <button
+      class="plain trial"
+      aria-label="{name}: {ending(trial)} after {trial.routine.size().with_noun("step", "steps")}"
+      aria-current={if game.routine == trial.routine { "true" }}
+      on.click={game.choose(trial.routine)}
+    >
+      <Row morning={game.story.morning} label={label} trial={trial}/>
+    </button>
+  </li>
+}
+
+fn ending(trial: Trial) -> Str {
+  if trial.does_sit { "sat" } else { "stood" }
+}
+
+view Row(morning: Morning, label: Str, trial: Trial) {
+  <span class="count">{label}</span>
+  <svg
+    viewBox="0 0 320 14"
+    preserveAspectRatio="none"
+    class.sat={trial.does_sit}
+    aria-hidden="true"
+  >
+    <path class="slots" d={slots}/>
+    for event in events(morning, trial.routine) {
+      x = left_of(event.position)
+      <rect x={x} width="8" height="14" rx="2"/>
+      if event.reaction == :hummed {
+        <path class="hummed" d="M{x + 4} 11l-3-5a1.6 2 0 0 1 3-1.5 1.6 2 0 0 1 3 1.5z"/>
+      }
+    }
+  </svg>
+  <span class="ending" class.sat={trial.does_sit}>{ending(trial)}</span>
+}
+
+fn left_of(at: Position) -> Int { at * cell_pitch + at / cells_in_group * group_gap }
+
+// A dash for every position, which shows wherever a step is left out.
+const slots = Routine.whole().positions().map(at => "M{left_of(at) + 2} 7h4").join("")

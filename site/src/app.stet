@@ -9,9 +9,13 @@ view Page() {
 
   <div class="light page">
     <header><h1>"Why the Llama Sat"</h1></header>
-    <main class="hunt">
-      <div class="watching"><Stage game={@game}/><Logbook game={@game}/></div>
-      <div class="choosing"><Board game={@game}/><Controls game={@game}/></div>
-    </main>
+    if @game.notebook.answer is not none {
+      <main><h2>"That's why she sat."</h2></main>
+    } else {
+      <main class="hunt">
+        <div class="watching"><Stage game={@game}/><Logbook game={@game}/></div>
+        <div class="choosing"><Board game={@game}/><Controls game={@game}/></div>
+      </main>
+    }
   </div>
 }

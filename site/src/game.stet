@@ -2,7 +2,7 @@
 import ./events { events }
 import ./library { Number }
 import ./notebook { Notebook }
-import ./report
+import ./report { Refusal }
 import ./routine { Position, Routine }
 import ./staging
 
@@ -15,11 +15,13 @@ pub helper play(number: Number) {
   pub var routine = Routine.whole()
   var latest = Notebook(@story.morning)
   var showing: Showing? = none
+  pub var refusal: Refusal? = none  // Why the chosen routine was turned down as an answer.
 
   pub live is_replaying = @showing is not none
   pub live notebook = @showing?.before else @latest
   pub live outcome = @notebook.known(@routine)
   pub live can_replay = @routine != Routine.empty() and @outcome != :impossible
+  pub live can_answer = @can_replay and @outcome != :stands and not @is_replaying
 
   // What has been seen to happen in this routine, which is nothing until it's been tried.
   pub live seen = if @showing is some(showing) {
@@ -38,6 +40,8 @@ pub helper play(number: Number) {
 
   pub live report = if @is_replaying {
     report.of_replay(@story)
+  } else if @refusal is some(refusal) {
+    report.of_refusal(@story, refusal)
   } else {
     report.of_routine(@story, @notebook, @routine)
   }
@@ -45,15 +49,29 @@ pub helper play(number: Number) {
   pub fn choose(routine: Routine) {
     skip_replay()
     @routine = routine
+    @refusal = none
   }
 
   pub fn toggle(at: Position) { choose(@routine.with_run(at, at, not @routine.kept[at])) }
 
   pub fn replay() {
     if @is_replaying or not @can_replay { return }
+    @refusal = none
     before = @latest
     @latest.replay(@routine)
     if not Window.matches_media("(prefers-reduced-motion: reduce)") { act_out(before) }
+  }
+
+  pub fn answer() {
+    if not @can_answer { return }
+    tries_before = @latest.tries()
+    verdict = @latest.submit(@routine)
+    cost = @latest.tries() - tries_before
+    @refusal = match verdict {
+      :spare(at) => Refusal { spare: at, cost }
+      :stands => Refusal { spare: none, cost }
+      :accepted | :impossible => none
+    }
   }
 
   pub fn skip_replay() {

@@ -1,5 +1,5 @@
 import test_tabs { css, open_blank_tab, open_tab, wait }
-import ./driver { click_step, headline, keep_only, replay, tries }
+import ./driver { click_step, detail, headline, keep_only, kept, marks, replay, tries }
 
 with test_tabs
 
@@ -68,4 +68,37 @@ test "with reduced motion, the ending comes at once" {
   tab.click("First half")
   tab.click("Replay")
   expect headline(tab) == "She stands, after 15 steps."
+}
+
+test "an answer with a step to spare is turned down, and says which" {
+  tab = open_tab("/")
+  keep_only(tab, [10, 12, 22])
+  expect tab.texts(css("#answer-cost")) == ["up to 4 tries to check"]
+  tab.click("Give as answer")
+  expect headline(tab) == "That's not the answer yet."
+  expect detail(tab) == "She still sits without “Sip your coffee” (12). Checking took 3 tries."
+  expect marks(tab) == ["✓ matters", "spare"] and tries(tab) == 3
+  tab.click("Give as answer")
+  expect detail(tab).ends_with("Your notebook already showed that.") and tries(tab) == 3
+  tab.click("Leave it out")
+  expect kept(tab) == [10, 22] and headline(tab) == "She sits, after 2 steps."
+  tab.click("Give as answer")
+  expect tab.count(css(".cards")) == 0
+}
+
+test "an answer after which she stands is turned down" {
+  tab = open_tab("/")
+  keep_only(tab, [3, 10])
+  tab.click("Give as answer")
+  expect detail(tab) == "She stands, and an answer has to make her sit. Checking took 1 try."
+  expect tab.is_disabled("Give as answer") and tab.count(css(".cards")) == 1
+}
+
+test "no answer is taken in the middle of a replay" {
+  tab = open_tab("/")
+  keep_only(tab, [10, 22])
+  tab.click("Replay")
+  expect tab.is_disabled("Give as answer")
+  wait(5s)
+  expect not tab.is_disabled("Give as answer")
 }

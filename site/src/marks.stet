@@ -4,14 +4,18 @@ import ./needs
 import ./notebook { Notebook }
 import ./routine { Position, Routine, Schedule }
 
-pub type Mark = unmarked | stranded | hummed | stolen
+pub type Mark = unmarked | stranded | hummed | stolen | matters | spare
 
 pub fn at(notebook: Notebook, routine: Routine, seen: [Event], position: Position) -> Mark {
   if not routine.kept[position] { return :unmarked }
   if not needs.is_supported(notebook.morning.schedule, routine, position) { return :stranded }
-  match seen.first_where(event => event.position == position)?.reaction {
-    some(:hummed) => :hummed
-    some(:stolen) => :stolen
+  reaction = seen.first_where(event => event.position == position)?.reaction
+  if reaction == :hummed { return :hummed }
+  if reaction == :stolen { return :stolen }
+  if notebook.known(routine) != :sits { return :unmarked }
+  match notebook.known(routine.without(position)) {
+    some(:stands) => :matters
+    some(:sits) => :spare
     else => :unmarked
   }
 }
@@ -26,5 +30,7 @@ pub fn text(mark: Mark, schedule: Schedule, position: Position) -> Text {
     }
     :hummed => "♥ hummed"
     :stolen => "goat ate it"
+    :matters => "✓ matters"
+    :spare => "spare"
   }
 }

@@ -8,6 +8,9 @@ pub type Tone = neutral | sat | stood | refused
 
 pub data Report { tone: Tone, headline: Text, detail: Text }
 
+// An answer that was turned down, because it has a step to spare or else because she stands.
+pub data Refusal { spare: Position?, cost: Int }
+
 const most_gaps_named = 2
 
 pub fn of_routine(story: Story, notebook: Notebook, routine: Routine) -> Report {
@@ -56,6 +59,22 @@ pub fn of_replay(story: Story) -> Report {
     headline: "Replaying the morning…",
     detail: "This is a fresh {story.llama}, who remembers nothing.",
   }
+}
+
+pub fn of_refusal(story: Story, refusal: Refusal) -> Report {
+  reason = if refusal.spare is some(at) {
+    "She still sits without {step_name(story.morning.schedule, at)}."
+  } else {
+    "She stands, and an answer has to make her sit."
+  }
+
+  cost = if refusal.cost == 0 {
+    "Your notebook already showed that."
+  } else {
+    "Checking took {refusal.cost.with_noun("try", "tries")}."
+  }
+
+  Report { tone: :refused, headline: "That's not the answer yet.", detail: "{reason} {cost}" }
 }
 
 // Says why a routine is impossible.

@@ -68,6 +68,7 @@
 
 .mark:empty { display: none; }
 .stranded { background: var(--refused); }
+.matters { background: var(--stood); }
 .hummed { background: var(--sat); }
 
 @media (prefers-reduced-motion: no-preference) {

@@ -15,3 +15,5 @@
 .big span { display: grid; line-height: 1.15; text-align: left; }
 .big small { color: inherit; font-size: 0.78rem; font-weight: 400; }
 .big:active, .big:disabled { translate: 0 3px; box-shadow: none; }
+.answer { background: white; color: var(--ink); }
+.answer:enabled:hover { background: #ffe59a; }

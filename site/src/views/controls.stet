@@ -12,6 +12,7 @@ pub view Controls(game: play) {
       }
     </p>
     <ReplayButton game={game}/>
+    <AnswerButton game={game}/>
   </div>
 }
 
@@ -35,5 +36,27 @@ view ReplayButton(game: play) {
         </small>
       </span>
     }
+  </button>
+}
+
+view AnswerButton(game: play) {
+  cost = game.notebook.cost_to_submit(game.routine)
+
+  <button
+    class="big answer"
+    aria-label="Give as answer"
+    aria-describedby="answer-cost"
+    disabled={not game.can_answer}
+    on.click={game.answer()}
+  >
+    <Icon name={icons.lightbulb}/>
+    <span>
+      "Give as answer"
+      if game.can_answer {
+        <small id="answer-cost">
+          if cost == 0 { "free" } else { "up to {cost.with_noun("try", "tries")} to check" }
+        </small>
+      }
+    </span>
   </button>
 }

@@ -12,6 +12,11 @@ pub view Stage(game: play) {
         <p>{game.report.detail}</p>
       </div>
       if game.outcome == :impossible { <Mends game={game}/> }
+      if game.refusal?.spare is some(at) {
+        <div class="mends">
+          <button class="small" on.click={game.toggle(at)}>"Leave it out"</button>
+        </div>
+      }
     </div>
   </section>
 }

@@ -5,6 +5,7 @@
 :root {
   --ink: #33262b;
   --paper: #fdf6e7;
+  --sky: #c4e6ec;
   --faint: #6f6257;
   --sat: #b02a63;
   --stood: #14756f;

@@ -1,6 +1,7 @@
 import ./game { play }
 import ./views/board { Board }
 import ./views/controls { Controls }
+import ./views/result { Result }
 import ./views/stage { Stage }
 import ./views/trials { Logbook }
 
@@ -9,8 +10,8 @@ view Page() {
 
   <div class="light page">
     <header><h1>"Why the Llama Sat"</h1></header>
-    if @game.notebook.answer is not none {
-      <main><h2>"That's why she sat."</h2></main>
+    if @game.notebook.answer is some(answer) {
+      <Result game={@game} answer={answer}/>
     } else {
       <main class="hunt">
         <div class="watching"><Stage game={@game}/><Logbook game={@game}/></div>

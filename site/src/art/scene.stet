@@ -15,9 +15,15 @@ pub data Scene {
   now: Event? = none,  // The step that's being done at this moment.
 }
 
-// The backdrop runs past the viewBox, so that it fills a frame of any shape.
-pub view Yard(scene: Scene, ...svg) {
-  <svg viewBox="-80 -16 480 350" preserveAspectRatio="xMidYMax meet" role="img" ...>
+// The backdrop runs past the viewBox, so that it fills a frame of any shape. The sky is the
+// frame's own background.
+pub view Yard(scene: Scene, is_close: Bool = false, ...svg) {
+  <svg
+    viewBox={if is_close { "10 0 380 330" } else { "-80 -16 480 350" }}
+    preserveAspectRatio="xMidYMax meet"
+    role="img"
+    ...
+  >
     <Backdrop/>
     if scene.done.has(:goat) { <g class="goat" transform="translate(-76 222)"><Goat/></g> }
     <Llama
@@ -35,7 +41,6 @@ pub view Yard(scene: Scene, ...svg) {
 }
 
 view Backdrop() {
-  <rect x="-800" y="-600" width="1920" height="900" fill="#c4e6ec"/>
   <circle cx="-22" cy="42" r="30" fill="#ffe59a"/>
   <path
     d="M-800 280l260-170 170 110 150-130 130 110 70-84 130 110 110-70 110-78 130 140 120-100 540 162z"

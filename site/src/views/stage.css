@@ -6,7 +6,7 @@
   box-shadow: 0 3px 0 var(--ink);
 }
 
-.yard { display: block; width: 100%; height: clamp(200px, 38vh, 340px); }
+.yard { display: block; background: var(--sky); width: 100%; height: clamp(200px, 38vh, 340px); }
 
 /* It's as high as its longest message, so that nothing moves as the message changes. */
 .report { min-height: 8.2rem; padding: 10px 14px; border-top: var(--line); }

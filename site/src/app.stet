@@ -10,8 +10,8 @@ view Page() {
 
   <div class="light page">
     <header><h1>"Why the Llama Sat"</h1></header>
-    if @game.notebook.answer is some(answer) {
-      <Result game={@game} answer={answer}/>
+    if @game.notebook.answer is some(answer) and @game.final_score is some(score) {
+      <Result game={@game} answer={answer} score={score}/>
     } else {
       <main class="hunt">
         <div class="watching"><Stage game={@game}/><Logbook game={@game}/></div>

@@ -4,6 +4,8 @@ import ./library { Number }
 import ./notebook { Notebook }
 import ./report { Refusal }
 import ./routine { Position, Routine }
+import ./score { score }
+import ./search { search }
 import ./staging
 
 // A replay that's being acted out. Its try is paid for before it starts, so the page goes on
@@ -22,6 +24,9 @@ pub helper play(number: Number) {
   pub live outcome = @notebook.known(@routine)
   pub live can_replay = @routine != Routine.empty() and @outcome != :impossible
   pub live can_answer = @can_replay and @outcome != :stands and not @is_replaying
+
+  pub live rival = search(@story.morning)
+  pub live final_score = score(@notebook, @rival)
 
   // What has been seen to happen in this routine, which is nothing until it's been tried.
   pub live seen = if @showing is some(showing) {

@@ -1,2 +1,20 @@
 .result { display: grid; gap: 16px; }
-h2 { margin: 0; font: 700 1.9rem var(--font-heading); outline: none; }
+.result > header { display: flex; flex-wrap: wrap; align-items: center; gap: 8px; }
+h2 { margin: 0 auto 0 0; font: 700 1.9rem var(--font-heading); outline: none; }
+h3 { margin: 0; font: 700 1.2rem var(--font-heading); }
+
+.scores {
+  display: grid;
+  grid-template-columns: repeat(auto-fit, minmax(min(100%, 19rem), 1fr));
+  align-items: start;
+  gap: 12px;
+}
+
+.scores section { padding: 14px; border: var(--line); border-radius: 14px; background: white; }
+.scores p { margin: 0; color: var(--faint); }
+
+.award ul { display: grid; gap: 8px; margin: 12px 0; padding: 0; list-style: none; }
+.award li { display: flex; align-items: center; gap: 10px; margin: 0; font-weight: 700; }
+.award .missed { color: var(--faint); font-weight: 400; }
+.award p { font-size: 0.85rem; }
+.badge-art { flex: none; width: 26px; }

@@ -1,12 +1,55 @@
 // The end of a morning: the comic, and how it compares with the automatic search.
+import ../art/tassel { TasselBadge }
 import ../comic
 import ../game { play }
+import ../notebook { Notebook }
 import ../routine { Routine }
+import ../score { Effort, Score, Tassel }
 import ./strip { Strip }
+import ./trials { Trail }
 
-pub view Result(game: play, answer: Routine) {
+pub view Result(game: play, answer: Routine, score: Score) {
   <main class="result">
-    <h2 tabindex="-1" autofocus>"Why {game.story.llama} sat"</h2>
+    <header>
+      <h2 tabindex="-1" autofocus>"Why {game.story.llama} sat"</h2>
+    </header>
     <Strip comic={comic.tell(game.story, answer)} llama={game.story.llama}/>
+    <div class="scores">
+      <Award score={score}/>
+      <Side name="You" effort={score.player} notebook={game.notebook}/>
+      <Side name="The search" effort={score.search} notebook={game.rival}/>
+    </div>
   </main>
+}
+
+view Award(score: Score) {
+  <section class="award">
+    <h3>{score.headline()}</h3>
+    <ul>
+      for tassel in Tassel.all {
+        is_earned = score.has(tassel)
+        <li class.missed={not is_earned}>
+          <TasselBadge class="badge-art" tassel={tassel} is_earned={is_earned}/>
+          <span class="sr-only">
+            if is_earned { "Earned: " } else { "Missed: " }
+          </span>
+          {tassel.label}
+        </li>
+      }
+    </ul>
+    <p>
+      "The search drops half of the steps, then quarters, and so on, and keeps each cut after "
+      "which she still sits. It pays for tries as you do. Programmers call this delta debugging."
+    </p>
+  </section>
+}
+
+view Side(name: Str, effort: Effort, notebook: Notebook) {
+  <section class="effort">
+    <h3>{name}</h3>
+    <p>
+      "{effort.tries.with_noun("try", "tries")}, to get down to {effort.steps.with_noun("step", "steps")}"
+    </p>
+    <Trail notebook={notebook}/>
+  </section>
 }

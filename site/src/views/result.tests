@@ -1,5 +1,5 @@
 import test_tabs { css, open_tab }
-import ../driver { keep_only }
+import ../driver { keep_only, replay }
 
 with test_tabs
 
@@ -13,4 +13,32 @@ test "an answer is told as a comic, with a panel for each step and one for the e
   expect tab.texts(css(".thought")) == ["I look like a mushroom.", "Delete that."]
   expect tab.texts(css(".moral")) == ["She will wear the hat. She will not have evidence of it."]
   expect tab.count(css(".panel .sitting")) == 1
+}
+
+test "the score counts the answer's checks, and sets both hunts side by side" {
+  tab = open_tab("/")
+  tab.click("First half")
+  replay(tab)
+  keep_only(tab, [10, 22])
+  tab.click("Give as answer")
+  expect tab.texts(css(".award h3")) == ["You beat the search by 15 tries."]
+  expect tab.texts(css(".effort p"))
+    == ["4 tries, to get down to 2 steps", "19 tries, to get down to 2 steps"]
+  expect tab.texts(css(".effort:nth-child(2) .ending")) == ["stood", "sat", "stood", "stood"]
+  expect tab.count(css(".effort:nth-child(3) .trial")) == 19
+  expect tab.count(css(".award .earned")) == 3
+}
+
+test "a slow hunt misses a tassel" {
+  tab = open_tab("/")
+  for number in [1, 2, 3, 4, 5, 6, 7, 8, 9, 12, 13, 16, 20, 25, 28, 30] {
+    keep_only(tab, [number])
+    replay(tab)
+  }
+
+  keep_only(tab, [10, 22])
+  tab.click("Give as answer")
+  expect tab.texts(css(".award h3")) == ["You tied with the search."]
+  expect tab.count(css(".award .earned")) == 2
+  expect tab.has_text(css(".award .missed"), "In fewer tries than the search")
 }

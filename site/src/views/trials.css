@@ -18,6 +18,8 @@
   font-size: 0.85rem;
 }
 
+.trail .trial { min-height: 0; padding: 0; font-size: 0.75rem; line-height: 17px; }
+
 button.trial:hover { background: #f6ebd0; }
 button.trial[aria-current] { background: #ffe59a; }
 

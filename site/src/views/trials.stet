@@ -2,7 +2,7 @@
 import ../events { events }
 import ../game { play }
 import ../morning { Morning }
-import ../notebook { Trial }
+import ../notebook { Notebook, Trial }
 import ../routine { Position, Routine }
 
 const cell_pitch = 10
@@ -35,6 +35,15 @@ pub view Logbook(game: play) {
       <p class="hint">"Each replay is noted here. Looking at one again is free."</p>
     }
   </section>
+}
+
+// A finished hunt, from its first try to its last.
+pub view Trail(notebook: Notebook) {
+  <ol class="trials trail">
+    for i, trial in notebook.trials key i {
+      <li class="trial"><Row morning={notebook.morning} label="{i + 1}" trial={trial}/></li>
+    }
+  </ol>
 }
 
 view Entry(game: play, label: Str, name: Str, trial: Trial) {

@@ -1,0 +1,51 @@
+import ./notebook { Notebook }
+
+pub data Effort { tries: Int, steps: Int }
+
+pub data Score { player: Effort, search: Effort }
+
+pub table Tassel | label: Str {
+  solved         | "Found a cause"
+  short          | "As short as the search's, or shorter"
+  quick          | "In fewer tries than the search"
+}
+
+// There's no score until both have an answer.
+pub fn score(player: Notebook, search: Notebook) -> Score? {
+  claim (result is none) == (player.answer is none or search.answer is none)
+
+  Score { player: try effort(player), search: try effort(search) }
+}
+
+fn effort(notebook: Notebook) -> Effort? {
+  Effort { tries: notebook.tries(), steps: try notebook.answer?.size() }
+}
+
+pub fn Score.has(self, tassel: Tassel) -> Bool {
+  match tassel {
+    :solved => true
+    :short => @player.steps <= @search.steps
+    :quick => @player.tries < @search.tries
+  }
+}
+
+pub fn Score.tassels(self) -> Int { Tassel.all.count(tassel => @has(tassel)) }
+
+pub fn Score.headline(self) -> Text {
+  lead = @search.tries - @player.tries
+  margin = lead.abs().with_noun("try", "tries")
+  if lead > 0 {
+    "You beat the search by {margin}."
+  } else if lead < 0 {
+    "The search beat you by {margin}."
+  } else {
+    "You tied with the search."
+  }
+}
+
+// Doing better never loses a tassel.
+pub proof fn rewards_doing_better(worse: Score, better: Score, tassel: Tassel) {
+  require better.search == worse.search
+  require better.player.tries <= worse.player.tries and better.player.steps <= worse.player.steps
+  claim if worse.has(tassel) { better.has(tassel) }
+}

@@ -1,3 +1,4 @@
+import widgets/dialog
 import ./game { play }
 import ./views/board { Board }
 import ./views/controls { Controls }
@@ -18,5 +19,6 @@ view Page() {
         <div class="choosing"><Board game={@game}/><Controls game={@game}/></div>
       </main>
     }
+    <dialog.ConfirmDialog/>
   </div>
 }

@@ -1,11 +1,11 @@
 // The state of the morning that's being played.
+import widgets/dialog
 import ./events { events }
 import ./library { Number }
 import ./notebook { Notebook }
+import ./progress { progress }
 import ./report { Refusal }
 import ./routine { Position, Routine }
-import ./score { score }
-import ./search { search }
 import ./staging
 
 // A replay that's being acted out. Its try is paid for before it starts, so the page goes on
@@ -13,20 +13,20 @@ import ./staging
 data Showing { before: Notebook, steps_done: Int = 0 }
 
 pub helper play(number: Number) {
-  pub live story = library.story(number)
-  pub var routine = Routine.whole()
-  var latest = Notebook(@story.morning)
+  live saved = progress(number, on.outside_change: choose(@routine))
+  pub live story = @saved.story
+  pub live rival = @saved.rival
+  pub live final_score = @saved.final_score
+
+  pub var routine: Routine = @saved.notebook.shortest_sit()
   var showing: Showing? = none
   pub var refusal: Refusal? = none  // Why the chosen routine was turned down as an answer.
 
   pub live is_replaying = @showing is not none
-  pub live notebook = @showing?.before else @latest
+  pub live notebook = @showing?.before else @saved.notebook
   pub live outcome = @notebook.known(@routine)
   pub live can_replay = @routine != Routine.empty() and @outcome != :impossible
   pub live can_answer = @can_replay and @outcome != :stands and not @is_replaying
-
-  pub live rival = search(@story.morning)
-  pub live final_score = score(@notebook, @rival)
 
   // What has been seen to happen in this routine, which is nothing until it's been tried.
   pub live seen = if @showing is some(showing) {
@@ -62,20 +62,30 @@ pub helper play(number: Number) {
   pub fn replay() {
     if @is_replaying or not @can_replay { return }
     @refusal = none
-    before = @latest
-    @latest.replay(@routine)
+    before = @saved.notebook
+    @saved.replay(@routine)
     if not Window.matches_media("(prefers-reduced-motion: reduce)") { act_out(before) }
   }
 
   pub fn answer() {
     if not @can_answer { return }
-    tries_before = @latest.tries()
-    verdict = @latest.submit(@routine)
-    cost = @latest.tries() - tries_before
+    tries_before = @saved.notebook.tries()
+    verdict = @saved.submit(@routine)
+    cost = @saved.notebook.tries() - tries_before
     @refusal = match verdict {
       :spare(at) => Refusal { spare: at, cost }
       :stands => Refusal { spare: none, cost }
       :accepted | :impossible => none
+    }
+  }
+
+  pub action start_over() {
+    skip if running
+
+    detail = "Your tries and tassels for this morning will be erased. Her grudges stay the same."
+    if await dialog.confirm("Start over?", detail: detail, accept: "Erase", is_destructive: true) {
+      @saved.erase()
+      choose(Routine.whole())
     }
   }
 

@@ -12,6 +12,7 @@ pub view Result(game: play, answer: Routine, score: Score) {
   <main class="result">
     <header>
       <h2 tabindex="-1" autofocus>"Why {game.story.llama} sat"</h2>
+      <button on.click={game.start_over()}>"Start over"</button>
     </header>
     <Strip comic={comic.tell(game.story, answer)} llama={game.story.llama}/>
     <div class="scores">

@@ -1,5 +1,5 @@
-.logbook header { display: flex; align-items: center; justify-content: space-between; gap: 8px; }
-.logbook h2 { margin: 0; font: 700 1.1rem var(--font-heading); }
+.logbook header { display: flex; align-items: center; gap: 6px; }
+.logbook h2 { margin: 0 auto 0 0; font: 700 1.1rem var(--font-heading); }
 .logbook .trials { max-height: max(9rem, 62vh - 19.5rem); overflow-y: auto; }
 .hint { margin: 6px 0 0; color: var(--faint); font-size: 0.85rem; }
 

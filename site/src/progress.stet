@@ -1,0 +1,32 @@
+// A morning's notebook, which is kept in the browser and is the same in every tab.
+import storage
+import ./attempt { Attempt }
+import ./library { Number }
+import ./notebook { Verdict }
+import ./routine { Routine }
+import ./score
+import ./search { search }
+
+// The number is read once, so a view that has one of these needs it as its key.
+pub helper progress(number: Number, on.outside_change) {
+  live saved =
+    storage.slot("llama.morning.{number}", Attempt {}, on.outside_change: on.outside_change())
+
+  pub live story = library.story(number)
+  pub live notebook = @saved.value.restore(@story.morning)
+  pub live rival = search(@story.morning)
+  pub live final_score = score.score(@notebook, @rival)
+
+  // These change the newest save, which may have a try from another tab that isn't shown yet.
+  pub fn replay(routine: Routine) {
+    morning = @story.morning
+    @saved.change(it => it.replay(morning, routine))
+  }
+
+  pub fn submit(routine: Routine) -> Verdict {
+    morning = @story.morning
+    @saved.change(it => it.submit(morning, routine))
+  }
+
+  pub fn erase() { @saved.set(Attempt {}) }
+}

@@ -1,0 +1,67 @@
+import test_tabs { css, open_tab, wait }
+import ./driver { headline, keep_only, kept, replay, tries }
+
+with test_tabs
+
+test "a reload keeps the notebook, and goes back to the shortest sit" {
+  tab = open_tab("/")
+  keep_only(tab, [1, 10, 22])
+  replay(tab)
+  keep_only(tab, [10])
+  replay(tab)
+  tab.reload()
+  expect tries(tab) == 2 and kept(tab) == [1, 10, 22]
+  keep_only(tab, [10, 22])
+  tab.click("Give as answer")
+  tab.reload()
+  expect tab.texts(css(".award h3")) == ["You beat the search by 15 tries."]
+}
+
+test "reloading in the middle of a replay doesn't refund the try" {
+  tab = open_tab("/")
+  tab.click("First half")
+  tab.click("Replay")
+  wait(500ms)
+  tab.reload()
+  expect tries(tab) == 1
+}
+
+test "two tabs share a notebook, even while both are replaying" {
+  (first, second) = (open_tab("/"), open_tab("/"))
+  first.click("First half")
+  keep_only(second, [10, 22])
+  first.click("Replay")
+  second.click("Replay")
+  wait(10s)
+  for tab in [first, second] {
+    expect tab.texts(css(".logbook .ending")) == ["sat", "stood", "sat"]
+  }
+
+  second.click("Give as answer")
+  expect first.is_visible("Why Dolores sat")
+}
+
+test "starting over asks first" {
+  tab = open_tab("/")
+  keep_only(tab, [10, 22])
+  tab.click("Give as answer")
+  tab.click("Start over")
+  tab.click("Cancel")
+  expect tab.is_visible("Why Dolores sat")
+  tab.click("Start over")
+  tab.click("Erase")
+  expect tries(tab) == 0 and kept(tab).size == 30
+}
+
+test "the game goes on if the save is unreadable, or storage is full" {
+  tab = open_tab("/")
+  tab.store(:local, "llama.morning.1", "not what was saved")
+  tab.reload()
+  tab.set_storage_full(true)
+  tab.click("First half")
+  replay(tab)
+  expect headline(tab) == "She stands, after 15 steps."
+  keep_only(tab, [10, 22])
+  tab.click("Give as answer")
+  expect tab.texts(css(".award h3")) == ["You beat the search by 15 tries."]
+}

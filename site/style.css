@@ -6,6 +6,7 @@
   --ink: #33262b;
   --paper: #fdf6e7;
   --sky: #c4e6ec;
+  --hover: #f6ebd0;
   --faint: #6f6257;
   --sat: #b02a63;
   --stood: #14756f;
@@ -20,3 +21,6 @@
 
 /* The outline that every drawing has. */
 .inked { stroke: var(--ink); stroke-width: 3; stroke-linejoin: round; stroke-linecap: round; }
+
+button:not(.plain, .primary, .ghost, .danger) { border: var(--line); background: white; color: var(--ink); }
+button:not(.plain, .primary, .danger):enabled:hover { background: #ffe59a; }

@@ -1,5 +1,5 @@
-import test_tabs { css, open_tab }
-import ./driver { click_step, detail, headline, keep_only, kept, marks }
+import test_tabs { css, open_tab, wait }
+import ./driver { click_step, detail, headline, keep_only, kept, marks, replay, tries }
 
 with test_tabs
 
@@ -51,4 +51,72 @@ test "a long list of stuck steps is cut short" {
   expect marks(tab).size == 6
   expect detail(tab)
     .ends_with("(17) needs “Set the saddle” (14) first. 4 more steps are stuck too.")
+}
+
+test "each morning has its own notebook, and its tassels show in the bar" {
+  tab = open_tab("/")
+  expect tab.is_visible("The search took 19")
+  keep_only(tab, [10, 22])
+  tab.click("Give as answer")
+  tab.click("Next llama")
+  expect headline(tab) == "Thirty ordinary steps, and Remedios sat." and tries(tab) == 0
+  expect tab.is_visible("The search took 29")
+  expect tab.count(css("nav .earned")) == 3
+  tab.click("Monday, 3 tassels")
+  expect tab.is_visible("Why Dolores sat")
+}
+
+test "a replay doesn't follow the player to another morning" {
+  tab = open_tab("/")
+  tab.click("First half")
+  tab.click("Replay")
+  tab.click("Wednesday, 0 tassels")
+  wait(10s)
+  expect headline(tab) == "Thirty ordinary steps, and Inés sat." and tries(tab) == 0
+  tab.back()
+  expect tries(tab) == 1
+}
+
+test "going Back while asked about starting over erases nothing" {
+  tab = open_tab("/?morning=2")
+  tab.click("Monday, 0 tassels")
+  tab.click("First half")
+  replay(tab)
+  tab.click("Start over")
+  expect tab.count(css("dialog")) == 1
+  tab.back()
+  expect tab.count(css("dialog")) == 0
+  tab.forward()
+  expect tries(tab) == 1
+}
+
+test "Strays goes back to the one that was last met" {
+  tab = open_tab("/")
+  tab.click("Strays")
+  expect headline(tab) == "Thirty ordinary steps, and Socorro sat."
+  tab.click("Meet another stray")
+  tab.click("Friday, 0 tassels")
+  tab.click("Strays")
+  expect tab.texts(css(".gossip strong")) == ["Stray 7."]
+}
+
+test "an address that names no morning says so" {
+  tab = open_tab("/?morning={each("0", "1000", "llama")}")
+  tab.click("Start with Monday.")
+  expect kept(tab).size == 30
+}
+
+test "hums and thefts are marked, but only once they've been seen" {
+  tab = open_tab("/?morning=4")
+  expect marks(tab) == ["goat ate it"]
+  click_step(tab, 9)
+  expect marks(tab) == []
+  tab.click("Replay")
+  wait(1s)
+  expect marks(tab) == []
+  wait(1200ms)
+  expect marks(tab) == ["♥ hummed"] and tab.texts(css(".yard .noise")) == ["♥ hmmm"]
+  wait(10s)
+  expect headline(tab) == "She stands, after 29 steps."
+  expect tab.count(css(".logbook .hummed")) == 1
 }

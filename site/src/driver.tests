@@ -20,7 +20,7 @@ pub fn detail(tab: BrowserTab) -> Text { tab.texts(css(".report p")).join("") }
 
 pub fn marks(tab: BrowserTab) -> List<Text> { tab.texts(css(".mark:not(:empty)")) }
 
-pub fn tries(tab: BrowserTab) -> Int? { tab.texts(css(".tries strong")).join("").to_int() }
+pub fn tries(tab: BrowserTab) -> Int? { tab.texts(css(".tries span")).join("").cut(' ').0.to_int() }
 
 // Replays what's kept, and watches it to the end.
 pub fn replay(tab: BrowserTab) {

@@ -2,6 +2,7 @@ import ./routine { Routine }
 import ./search { search }
 
 expect [story(1).title, story(5).title, story(6).title] == ["Monday", "Friday", "Stray 6"]
+expect [after(1), after(5), after(998), after(999)] == [2, 6, 999, 6]
 
 test "every morning can be made and solved, and halving alone solves none" {
   set_time_limit(120s)

@@ -1,7 +1,8 @@
 .controls { display: grid; grid-template-columns: auto 1fr 1fr; align-items: center; gap: 10px; }
 
-.tries { min-width: 5.5rem; margin: 0; }
-.tries strong { font: 700 2rem/1 var(--font-heading); font-variant-numeric: lining-nums; }
+.tries { display: grid; min-width: 8.5rem; margin: 0; }
+.tries span { font: 700 1.5rem/1.1 var(--font-heading); font-variant-numeric: lining-nums; }
+.tries small { color: var(--faint); font-size: 0.8rem; }
 
 .big {
   gap: 10px;
@@ -15,5 +16,3 @@
 .big span { display: grid; line-height: 1.15; text-align: left; }
 .big small { color: inherit; font-size: 0.78rem; font-weight: 400; }
 .big:active, .big:disabled { translate: 0 3px; box-shadow: none; }
-.answer { background: white; color: var(--ink); }
-.answer:enabled:hover { background: #ffe59a; }

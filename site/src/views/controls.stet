@@ -5,11 +5,8 @@ import ../game { play }
 pub view Controls(game: play) {
   <div class="controls">
     <p class="tries">
-      <strong>{game.notebook.tries()}</strong> if game.notebook.tries() == 1 {
-        " try"
-      } else {
-        " tries"
-      }
+      <span>{game.notebook.tries().with_noun("try", "tries")}</span>
+      <small>"The search took {game.rival.tries()}"</small>
     </p>
     <ReplayButton game={game}/>
     <AnswerButton game={game}/>
@@ -43,7 +40,7 @@ view AnswerButton(game: play) {
   cost = game.notebook.cost_to_submit(game.routine)
 
   <button
-    class="big answer"
+    class="big"
     aria-label="Give as answer"
     aria-describedby="answer-cost"
     disabled={not game.can_answer}

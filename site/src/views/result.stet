@@ -2,17 +2,19 @@
 import ../art/tassel { TasselBadge }
 import ../comic
 import ../game { play }
+import ../library { Number }
 import ../notebook { Notebook }
 import ../routine { Routine }
 import ../score { Effort, Score, Tassel }
 import ./strip { Strip }
 import ./trials { Trail }
 
-pub view Result(game: play, answer: Routine, score: Score) {
+pub view Result(game: play, number: Number, answer: Routine, score: Score) {
   <main class="result">
     <header>
       <h2 tabindex="-1" autofocus>"Why {game.story.llama} sat"</h2>
       <button on.click={game.start_over()}>"Start over"</button>
+      <a class="button primary" href="?morning={library.after(number)}">"Next llama"</a>
     </header>
     <Strip comic={comic.tell(game.story, answer)} llama={game.story.llama}/>
     <div class="scores">

@@ -20,7 +20,7 @@
 
 .trail .trial { min-height: 0; padding: 0; font-size: 0.75rem; line-height: 17px; }
 
-button.trial:hover { background: #f6ebd0; }
+button.trial:hover { background: var(--hover); }
 button.trial[aria-current] { background: #ffe59a; }
 
 .count { color: var(--faint); text-align: right; font-variant-numeric: tabular-nums; }

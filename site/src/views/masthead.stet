@@ -1,0 +1,49 @@
+// The title, and a link to each morning.
+import storage
+import ../art/tassel { TasselBadge }
+import ../library { Number }
+import ../progress { progress }
+import ../score { Tassel }
+
+pub view Masthead(current: Number?) {
+  live last_stray = storage.slot("llama.last-stray", library.first_stray)
+  live is_stray = current is some(number) and library.is_stray(number)
+
+  task remember_stray {
+    restart on current
+
+    if @is_stray and current is some(number) { @last_stray.set(number) }
+  }
+
+  <header>
+    <h1>"Why the Llama Sat"</h1>
+    <nav aria-label="Mornings">
+      for number in 1..library.first_stray { <Day number={number} is_current={current == number}/> }
+      <a href="?morning={@last_stray.value}" aria-current={if @is_stray { "page" }}>
+        "Strays"
+      </a>
+    </nav>
+  </header>
+}
+
+view Day(number: Number, is_current: Bool) {
+  live saved = progress(number)
+  live earned = @saved.final_score?.tassels() else 0
+
+  <a
+    href="?morning={number}"
+    aria-label="{@saved.story.title}, {@earned.with_noun("tassel", "tassels")}"
+    aria-current={if is_current { "page" }}
+  >
+    {@saved.story.title.first_bytes(3)}
+    <span class="tassels">
+      for tassel in Tassel.all {
+        <TasselBadge
+          width="11"
+          tassel={tassel}
+          is_earned={@saved.final_score?.has(tassel) else false}
+        />
+      }
+    </span>
+  </a>
+}

@@ -1,9 +1,9 @@
 // Ways for a page test to play, and to read the page back. Steps are numbered as on the cards.
 import test_tabs { BrowserTab, css, wait }
 
-pub fn click_step(tab: BrowserTab, number: Int) {
-  tab.click(css(".cards li:nth-child({number}) button"))
-}
+pub fn card(number: Int) -> Text { css(".cards li:nth-child({number}) button") }
+
+pub fn click_step(tab: BrowserTab, number: Int) { tab.click(card(number)) }
 
 pub fn keep_only(tab: BrowserTab, numbers: [Int]) {
   tab.click("None")

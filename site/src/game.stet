@@ -5,7 +5,7 @@ import ./library { Number }
 import ./notebook { Notebook }
 import ./progress { progress }
 import ./report { Refusal }
-import ./routine { Position, Routine }
+import ./routine { Routine }
 import ./staging
 
 // A replay that's being acted out. Its try is paid for before it starts, so the page goes on
@@ -56,8 +56,6 @@ pub helper play(number: Number) {
     @routine = routine
     @refusal = none
   }
-
-  pub fn toggle(at: Position) { choose(@routine.with_run(at, at, not @routine.kept[at])) }
 
   pub fn replay() {
     if @is_replaying or not @can_replay { return }

@@ -2,6 +2,11 @@
 
 .tools { display: flex; flex-wrap: wrap; align-items: center; gap: 6px; }
 .tools span { font-weight: 700; margin-right: 2px; }
+.tools small { margin-left: auto; color: var(--faint); }
+
+@media (hover: none), (max-width: 1150px) {
+  .tools small { display: none; }
+}
 
 .cards {
   display: grid;

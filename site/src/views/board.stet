@@ -4,18 +4,58 @@ import ../game { play }
 import ../marks
 import ../routine { Position, Routine }
 
+// A drag across the cards, which flips the first and makes the rest match it.
+data Sweep { from: Position, before: Routine }
+
 pub view Board(game: play) {
+  var sweep: Sweep? = none
+  var last_clicked: Position? = none
+
+  // The button can be let go anywhere, and not just over a card.
+  task end_sweep {
+    run while @sweep is not none
+
+    await Window.wait_for(["pointerup", "pointercancel", "blur"])
+    @sweep = none
+  }
+
+  // A finger is left free to scroll.
+  fn press(at: Position, event: PointerEvent) {
+    if event.button == 0 and not event.touch { @sweep = Sweep { from: at, before: game.routine } }
+  }
+
+  fn enter(at: Position) {
+    Sweep { from, before } = @sweep else return
+
+    // Letting go on the first card is a click, which will flip it.
+    game.choose(if at == from { before } else { before.with_run(from, at, not before.kept[from]) })
+  }
+
+  fn click(at: Position, event: PointerEvent) {
+    from = if event.shift { @last_clicked else at } else { at }
+    game.choose(game.routine.with_run(from, at, not game.routine.kept[at]))
+    @last_clicked = at
+  }
+
   <section class="board" aria-label="The morning's steps">
-    <Shortcuts game={game}/>
+    <Tools game={game}/>
     <ol class="cards">
       for at in Routine.whole().positions() {
-        <li><Card game={game} at={at} on.click={game.toggle(at)}/></li>
+        <li>
+          <Card
+            game={game}
+            at={at}
+            on.pointerdown={press(at, event)}
+            on.pointerenter={enter(at)}
+            on.click={click(at, event)}
+          />
+        </li>
       }
     </ol>
   </section>
 }
 
-view Shortcuts(game: play) {
+view Tools(game: play) {
   (first, second) = game.routine.halves()
   is_halvable = game.routine.size() >= 2
 
@@ -29,6 +69,7 @@ view Shortcuts(game: play) {
     <button class="small" disabled={not is_halvable} on.click={game.choose(second)}>
       "Second half"
     </button>
+    <small>"Drag across cards to flip a run of them."</small>
   </div>
 }
 

@@ -14,7 +14,9 @@ pub view Stage(game: play) {
       if game.outcome == :impossible { <Mends game={game}/> }
       if game.refusal?.spare is some(at) {
         <div class="mends">
-          <button class="small" on.click={game.toggle(at)}>"Leave it out"</button>
+          <button class="small" on.click={game.choose(game.routine.without(at))}>
+            "Leave it out"
+          </button>
         </div>
       }
     </div>

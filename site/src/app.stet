@@ -1,57 +1,52 @@
 import router
 import site
 import widgets/dialog
+import widgets/shortcuts
 import ./game { play }
+import ./keys
 import ./library { Number }
-import ./views/board { Board }
-import ./views/controls { Controls }
+import ./views/hunt { Hunt }
 import ./views/masthead { Masthead }
 import ./views/result { Result }
-import ./views/stage { Stage }
-import ./views/trials { Logbook }
 
 const config = site.Config { base: "./" }
 
 view Page() {
-  live chosen = library.parse(router.query("morning") else "1")
+  if library.parse(router.query("morning") else "1") is some(number) {
+    <Morning number={number} key={number}/>
+  } else {
+    <NoSuchMorning/>
+  }
+}
 
-  <div class="light page">
-    <Masthead current={@chosen}/>
-    if @chosen is some(number) {
-      <Morning number={number} key={number}/>
+view Morning(number: Number) {
+  live game = play(number)
+  var listener = shortcuts.Listener()
+
+  <div
+    class="page"
+    on.keydown={if @listener.press(event, keys.commands) is some(shortcut) { @game.run(shortcut) }}
+  >
+    <title>"{@game.story.title} · Why the Llama Sat"</title>
+    <Masthead current={number}/>
+    if @game.notebook.answer is some(answer) and @game.final_score is some(score) {
+      <Result game={@game} number={number} answer={answer} score={score}/>
     } else {
-      <main class="lost">
-        <h2>"There's no such morning."</h2>
-        <p>
-          "They're numbered from 1 to {library.last_number}. "
-          <a href="?morning=1">"Start with Monday."</a>
-        </p>
-      </main>
+      <Hunt game={@game} number={number}/>
     }
     <dialog.ConfirmDialog/>
   </div>
 }
 
-view Morning(number: Number) {
-  live game = play(number)
-
-  <title>"{@game.story.title} · Why the Llama Sat"</title>
-  if @game.notebook.answer is some(answer) and @game.final_score is some(score) {
-    <Result game={@game} number={number} answer={answer} score={score}/>
-  } else {
-    <main class="hunt">
-      <div class="watching"><Stage game={@game}/><Logbook game={@game}/></div>
-      <div class="choosing">
-        <p class="gossip">
-          <strong>"{@game.story.title}. "</strong>
-          "{@game.story.gossip} "
-          if library.is_stray(number) {
-            <a href="?morning={library.after(number)}">"Meet another stray"</a>
-          }
-        </p>
-        <Board game={@game}/>
-        <Controls game={@game}/>
-      </div>
+view NoSuchMorning() {
+  <div class="page">
+    <Masthead current={none}/>
+    <main class="lost">
+      <h2>"There's no such morning."</h2>
+      <p>
+        "They're numbered from 1 to {library.last_number}. "
+        <a href="?morning=1">"Start with Monday."</a>
+      </p>
     </main>
-  }
+  </div>
 }

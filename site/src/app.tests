@@ -120,3 +120,37 @@ test "hums and thefts are marked, but only once they've been seen" {
   expect headline(tab) == "She stands, after 29 steps."
   expect tab.count(css(".logbook .hummed")) == 1
 }
+
+test "a morning can be played by its shortcuts" {
+  tab = open_tab("/")
+  tab.press("1")
+  tab.press("2")
+  expect kept(tab) == [9, 10, 11, 12, 13, 14, 15]
+  tab.press("r")
+  expect headline(tab) == "That can't be done, so it costs no try." and tries(tab) == 0
+  click_step(tab, 11)
+  tab.press("r")
+  tab.press("r")
+  expect headline(tab) == "She stands, after 6 steps." and tries(tab) == 1
+  tab.press("b")
+  expect kept(tab).size == 30
+}
+
+test "no key spends a try behind the help, or once the morning is solved" {
+  tab = open_tab("/")
+  keep_only(tab, [10, 22])
+  tab.click("How to play")
+  tab.press("r")
+  tab.click("Back to the llama")
+  wait(5s)
+  expect tries(tab) == 0
+  tab.click("Give as answer")
+  for key in ["a", "1", "r"] { tab.press(key) }
+  wait(5s)
+  expect tab.texts(css(".effort p"))[0] == "3 tries, to get down to 2 steps"
+}
+
+test "clicking at random never breaks the page" {
+  set_time_limit(120s)
+  open_tab("/?morning=4").run_random_steps(150)
+}

@@ -1,6 +1,7 @@
 // The state of the morning that's being played.
 import widgets/dialog
 import ./events { events }
+import ./keys { Shortcut }
 import ./library { Number }
 import ./notebook { Notebook }
 import ./progress { progress }
@@ -25,6 +26,7 @@ pub helper play(number: Number) {
   pub live is_replaying = @showing is not none
   pub live notebook = @showing?.before else @saved.notebook
   pub live outcome = @notebook.known(@routine)
+  pub live can_halve = @routine.size() >= 2
   pub live can_replay = @routine != Routine.empty() and @outcome != :impossible
   pub live can_answer = @can_replay and @outcome != :stands and not @is_replaying
 
@@ -57,8 +59,22 @@ pub helper play(number: Number) {
     @refusal = none
   }
 
-  pub fn replay() {
-    if @is_replaying or not @can_replay { return }
+  // The buttons and the keys both come here.
+  pub fn run(shortcut: Shortcut) {
+    if @notebook.answer is not none { return }
+    (first, second) = @routine.halves()
+    match shortcut {
+      :replay => if @is_replaying { skip_replay() } else { replay() }
+      :all => choose(Routine.whole())
+      :nothing => choose(Routine.empty())
+      :first_half => if @can_halve { choose(first) }
+      :second_half => if @can_halve { choose(second) }
+      :shortest => choose(@notebook.shortest_sit())
+    }
+  }
+
+  fn replay() {
+    if not @can_replay { return }
     @refusal = none
     before = @saved.notebook
     @saved.replay(@routine)
@@ -87,7 +103,7 @@ pub helper play(number: Number) {
     }
   }
 
-  pub fn skip_replay() {
+  fn skip_replay() {
     act_out.stop()
     @showing = none
   }

@@ -56,17 +56,14 @@ pub view Board(game: play) {
 }
 
 view Tools(game: play) {
-  (first, second) = game.routine.halves()
-  is_halvable = game.routine.size() >= 2
-
   <div class="tools" role="group" aria-label="Keep">
     <span aria-hidden="true">"Keep"</span>
-    <button class="small" on.click={game.choose(Routine.whole())}>"All"</button>
-    <button class="small" on.click={game.choose(Routine.empty())}>"None"</button>
-    <button class="small" disabled={not is_halvable} on.click={game.choose(first)}>
+    <button class="small" on.click={game.run(:all)}>"All"</button>
+    <button class="small" on.click={game.run(:nothing)}>"None"</button>
+    <button class="small" disabled={not game.can_halve} on.click={game.run(:first_half)}>
       "First half"
     </button>
-    <button class="small" disabled={not is_halvable} on.click={game.choose(second)}>
+    <button class="small" disabled={not game.can_halve} on.click={game.run(:second_half)}>
       "Second half"
     </button>
     <small>"Drag across cards to flip a run of them."</small>

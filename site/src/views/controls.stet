@@ -19,7 +19,7 @@ view ReplayButton(game: play) {
     aria-label={if game.is_replaying { "Skip to the end" } else { "Replay" }}
     aria-describedby="replay-cost"
     disabled={not game.can_replay}
-    on.click={if game.is_replaying { game.skip_replay() } else { game.replay() }}
+    on.click={game.run(:replay)}
   >
     if game.is_replaying {
       <Icon name={icons.fast_forward}/>

@@ -4,8 +4,10 @@ import ../art/tassel { TasselBadge }
 import ../library { Number }
 import ../progress { progress }
 import ../score { Tassel }
+import ./help { Help }
 
 pub view Masthead(current: Number?) {
+  var is_helping = false
   live last_stray = storage.slot("llama.last-stray", library.first_stray)
   live is_stray = current is some(number) and library.is_stray(number)
 
@@ -17,6 +19,7 @@ pub view Masthead(current: Number?) {
 
   <header>
     <h1>"Why the Llama Sat"</h1>
+    <button on.click={@is_helping = true}>"How to play"</button>
     <nav aria-label="Mornings">
       for number in 1..library.first_stray { <Day number={number} is_current={current == number}/> }
       <a href="?morning={@last_stray.value}" aria-current={if @is_stray { "page" }}>
@@ -24,6 +27,7 @@ pub view Masthead(current: Number?) {
       </a>
     </nav>
   </header>
+  if @is_helping { <Help on.close={@is_helping = false}/> }
 }
 
 view Day(number: Number, is_current: Bool) {

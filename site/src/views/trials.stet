@@ -23,7 +23,7 @@ pub view Logbook(game: play) {
       >
         "Start over"
       </button>
-      <button class="small" disabled={game.routine == shortest} on.click={game.choose(shortest)}>
+      <button class="small" disabled={game.routine == shortest} on.click={game.run(:shortest)}>
         "Back to the shortest sit"
       </button>
     </header>

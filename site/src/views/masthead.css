@@ -24,3 +24,7 @@ a:hover { background: var(--hover); }
 a[aria-current] { border-color: var(--ink); background: white; }
 
 .tassels { display: flex; justify-content: center; }
+
+@media print {
+  header { display: none; }
+}

@@ -1,6 +1,10 @@
 .result { display: grid; gap: 16px; }
 .result > header { display: flex; flex-wrap: wrap; align-items: center; gap: 8px; }
-h2 { margin: 0 auto 0 0; font: 700 1.9rem var(--font-heading); outline: none; }
+hgroup { margin-right: auto; }
+hgroup p { margin: 0; color: var(--faint); }
+.actions { display: flex; flex-wrap: wrap; gap: 8px; }
+
+h2 { margin: 0; color: var(--sat); font: 700 1.6rem var(--font-heading); outline: none; }
 h3 { margin: 0; font: 700 1.2rem var(--font-heading); }
 
 .scores {
@@ -18,3 +22,7 @@ h3 { margin: 0; font: 700 1.2rem var(--font-heading); }
 .award .missed { color: var(--faint); font-weight: 400; }
 .award p { font-size: 0.85rem; }
 .badge-art { flex: none; width: 26px; }
+
+@media print {
+  .actions, .scores { display: none; }
+}

@@ -1,4 +1,6 @@
 // The end of a morning: the comic, and how it compares with the automatic search.
+import browser
+import widgets/toasts
 import ../art/tassel { TasselBadge }
 import ../comic
 import ../game { play }
@@ -10,11 +12,32 @@ import ./strip { Strip }
 import ./trials { Trail }
 
 pub view Result(game: play, number: Number, answer: Routine, score: Score) {
+  // The challenge gives the score and the link, and nothing of the answer.
+  action copy_challenge() {
+    skip if running
+
+    (address, _) = document.url.cut('?')
+    challenge = "I found out why {game.story.llama} the llama sat in {score.player.tries} tries. "
+      + "The automatic search took {score.search.tries}. Your turn: {address}?morning={number}"
+    if await Clipboard.write(challenge) {
+      toasts.show("Copied, with no spoilers.", kind: :success)
+    } else {
+      toasts.show("This browser wouldn't copy it. Send the page's address instead.", kind: :error)
+    }
+  }
+
   <main class="result">
     <header>
-      <h2 tabindex="-1" autofocus>"Why {game.story.llama} sat"</h2>
-      <button on.click={game.start_over()}>"Start over"</button>
-      <a class="button primary" href="?morning={library.after(number)}">"Next llama"</a>
+      <hgroup>
+        <h2 tabindex="-1" autofocus>"Why {game.story.llama} sat"</h2>
+        <p>"Thirty steps came down to {score.player.steps}. {score.headline()}"</p>
+      </hgroup>
+      <div class="actions">
+        <button class="ghost" on.click={game.start_over()}>"Start over"</button>
+        <button on.click={Window.print()}>"Print"</button>
+        <button on.click={copy_challenge()}>"Copy a challenge"</button>
+        <a class="button primary" href="?morning={library.after(number)}">"Next llama"</a>
+      </div>
     </header>
     <Strip comic={comic.tell(game.story, answer)} llama={game.story.llama}/>
     <div class="scores">
@@ -22,6 +45,7 @@ pub view Result(game: play, number: Number, answer: Routine, score: Score) {
       <Side name="You" effort={score.player} notebook={game.notebook}/>
       <Side name="The search" effort={score.search} notebook={game.rival}/>
     </div>
+    <toasts.ToastList/>
   </main>
 }
 

@@ -42,3 +42,26 @@ test "a slow hunt misses a tassel" {
   expect tab.count(css(".award .earned")) == 2
   expect tab.has_text(css(".award .missed"), "In fewer tries than the search")
 }
+
+test "a challenge has the score and a link to the same morning" {
+  tab = open_tab("/?morning=5")
+  keep_only(tab, [3, 17])
+  tab.click("Give as answer")
+  tab.click("Copy a challenge")
+  expect tab.is_visible("Copied, with no spoilers.")
+  (words, link) = (tab.copied() else "").cut_text(" Your turn: ")
+  expect words
+    == "I found out why La Duquesa the llama sat in 3 tries. The automatic search took 18."
+  expect link is some(address) and address.starts_with("http") and address.ends_with("/?morning=5")
+}
+
+test "Friday's longer cause counts, but isn't as short as the search's" {
+  tab = open_tab("/?morning=5")
+  keep_only(tab, [9, 11, 13, 21, 25])
+  tab.click("Give as answer")
+  expect tab.texts(css("hgroup p"))
+    == ["Thirty steps came down to 5. You beat the search by 15 tries."]
+  expect tab.texts(css(".effort p"))[1] == "18 tries, to get down to 2 steps"
+  expect tab.has_text(css(".award .missed"), "As short as the search's")
+  expect tab.is_visible("Friday, 2 tassels")
+}

@@ -7,6 +7,7 @@
   --paper: #fdf6e7;
   --sky: #c4e6ec;
   --hover: #f6ebd0;
+  --highlight: #ffe59a;
   --faint: #6f6257;
   --sat: #b02a63;
   --stood: #14756f;
@@ -22,5 +23,11 @@
 /* The outline that every drawing has. */
 .inked { stroke: var(--ink); stroke-width: 3; stroke-linejoin: round; stroke-linecap: round; }
 
-button:not(.plain, .primary, .ghost, .danger) { border: var(--line); background: white; color: var(--ink); }
-button:not(.plain, .primary, .danger):enabled:hover { background: #ffe59a; }
+button:not(.plain, .primary, .ghost, .danger) { border: var(--line); background: white; color: var(--ink); line-height: 1.1; }
+
+@media (hover: hover) {
+  button:not(.plain, .primary, .danger):enabled:hover { background: var(--highlight); }
+}
+
+/* The bars that stay in view mustn't cover a card that the keyboard moves to. */
+:root { scroll-padding-block: 11rem 5rem; }

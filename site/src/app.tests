@@ -50,7 +50,7 @@ test "a long list of stuck steps is cut short" {
   click_step(tab, 14)
   expect marks(tab).size == 6
   expect detail(tab)
-    .ends_with("(17) needs “Set the saddle” (14) first. 4 more steps are stuck too.")
+    == "“Tighten the cinch” (15) needs “Set the saddle” (14) first. 5 more steps are stuck too."
 }
 
 test "each morning has its own notebook, and its tassels show in the bar" {
@@ -153,4 +153,20 @@ test "no key spends a try behind the help, or once the morning is solved" {
 test "clicking at random never breaks the page" {
   set_time_limit(120s)
   open_tab("/?morning=4").run_random_steps(150)
+}
+
+test "on a phone nothing spills sideways, and the llama and Replay stay in view" {
+  tab = open_tab("/?morning=2")
+  tab.resize(360, 700)
+  keep_only(tab, [11, 24])
+  expect not tab.overflows_horizontally(css("html"))
+  for target in [css(".yard"), "Replay"] {
+    box = tab.bounding_box(target)
+    expect 0.0 <= box.y and box.y + box.height <= 700.0
+  }
+
+  expect not tab.overflows_horizontally(css(".report"))
+  tab.click("Put back what's needed")
+  tab.click("Give as answer")
+  expect tab.is_visible("Why Remedios sat") and not tab.overflows_horizontally(css("html"))
 }

@@ -11,8 +11,6 @@ pub data Report { tone: Tone, headline: Text, detail: Text }
 // An answer that was turned down, because it has a step to spare or else because she stands.
 pub data Refusal { spare: Position?, cost: Int }
 
-const most_gaps_named = 2
-
 pub fn of_routine(story: Story, notebook: Notebook, routine: Routine) -> Report {
   steps = routine.size().with_noun("step", "steps")
   if routine == Routine.whole() {
@@ -77,21 +75,13 @@ pub fn of_refusal(story: Story, refusal: Refusal) -> Report {
   Report { tone: :refused, headline: "That's not the answer yet.", detail: "{reason} {cost}" }
 }
 
-// Says why a routine is impossible.
+// Says why a routine is impossible. The first stuck step is named, and the cards mark the rest.
 fn gaps(schedule: Schedule, routine: Routine) -> Text {
   stranded = needs.stranded(schedule, routine)
-  var sentences = stranded[..min(stranded.size, most_gaps_named)].map(at => gap(schedule, at))
-  others = stranded.size - sentences.size
-  if others > 0 {
-    sentences.push("{others.with_noun("more step is", "more steps are")} stuck too.")
-  }
-
-  sentences.join(" ")
-}
-
-fn gap(schedule: Schedule, at: Position) -> Text {
-  supplier = needs.supplier(schedule, at) else panic("the whole morning meets every need")
-  "{step_name(schedule, at)} needs {step_name(schedule, supplier)} first."
+  supplier = needs.supplier(schedule, stranded[0]) else panic("the whole morning meets every need")
+  reason = "{step_name(schedule, stranded[0])} needs {step_name(schedule, supplier)} first."
+  others = (stranded.size - 1).with_noun("more step is", "more steps are")
+  if stranded.size == 1 { reason } else { "{reason} {others} stuck too." }
 }
 
 fn step_name(schedule: Schedule, at: Position) -> Text { "“{schedule[at].label}” ({at + 1})" }

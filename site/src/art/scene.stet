@@ -56,7 +56,7 @@ view Backdrop() {
   />
   <path d="M-800 280q960-24 1920 0v200H-800z" fill="#efd49b"/>
   <path
-    d="M-52 274v-40m0 26q-14 0-14-16m14 8q13 0 13-14M378 276v-34m0 22q12 0 12-14"
+    d="M-52 274v-40m0 26q-14 0-14-16m14 8q13 0 13-14M420 276v-34m0 22q12 0 12-14"
     class="cactus"
   />
 }

@@ -54,7 +54,7 @@
 .step[aria-pressed="false"] svg { filter: grayscale(1); opacity: 0.3; }
 .step[aria-pressed="false"] .label { font-weight: 400; text-decoration: line-through #bfb09a; }
 
-.now { background: #ffe59a; translate: 0 -3px; box-shadow: 0 6px 0 var(--ink); }
+.now { background: var(--highlight); translate: 0 -3px; box-shadow: 0 6px 0 var(--ink); }
 .stuck { border-color: var(--refused); box-shadow: 0 3px 0 var(--refused); background: #ffece6; }
 
 .mark {
@@ -78,4 +78,21 @@
 
 @media (prefers-reduced-motion: no-preference) {
   .step { transition: translate 0.08s, box-shadow 0.08s; }
+}
+
+/* All thirty fit on a small laptop's screen. */
+@media (min-width: 861px) and (max-height: 760px) {
+  .step { min-height: 0; padding: 3px 3px 2px; }
+  .step svg { width: 36px; height: 36px; }
+  .label { font-size: 0.75rem; line-height: 1.05; }
+}
+
+@media (max-width: 560px) {
+  .tools { gap: 4px; font-size: 0.85rem; }
+  .cards { grid-template-columns: repeat(5, minmax(0, 1fr)); gap: 9px 5px; }
+  .step { min-height: 0; padding: 9px 1px 3px; }
+  .step svg { width: 36px; height: 36px; }
+  .label { font-size: 0.68rem; line-height: 1.1; }
+  .place { top: 1px; left: 4px; font-size: 0.65rem; }
+  .mark { padding: 0 4px; font-size: 0.62rem; line-height: 15px; }
 }

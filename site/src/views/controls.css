@@ -1,4 +1,15 @@
-.controls { display: grid; grid-template-columns: auto 1fr 1fr; align-items: center; gap: 10px; }
+.controls {
+  position: sticky;
+  z-index: 2;
+  bottom: 0;
+  display: grid;
+  grid-template-columns: auto 1fr 1fr;
+  align-items: center;
+  gap: 10px;
+  margin: -6px -4px 0;
+  padding: 6px 4px 10px;
+  background: var(--paper);
+}
 
 .tries { display: grid; min-width: 8.5rem; margin: 0; }
 .tries span { font: 700 1.5rem/1.1 var(--font-heading); font-variant-numeric: lining-nums; }
@@ -16,3 +27,14 @@
 .big span { display: grid; line-height: 1.15; text-align: left; }
 .big small { color: inherit; font-size: 0.78rem; font-weight: 400; }
 .big:active, .big:disabled { translate: 0 3px; box-shadow: none; }
+
+@media (max-width: 560px) {
+  .controls { grid-template-columns: 4.6rem 2fr 3fr; gap: 6px; }
+  .tries { min-width: 0; }
+  .tries span { font-size: 1.05rem; white-space: nowrap; }
+  .tries small { font-size: 0.7rem; line-height: 1.1; }
+  .big { height: 50px; padding: 0 6px; font-size: 0.95rem; white-space: normal; }
+  .big span { text-align: center; }
+  .big small { font-size: 0.7rem; }
+  .big :global(svg) { display: none; }
+}

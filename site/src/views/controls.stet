@@ -28,9 +28,11 @@ view ReplayButton(game: play) {
       <Icon name={icons.play}/>
       <span>
         "Replay"
-        <small id="replay-cost">
-          if game.can_replay and game.outcome is none { "1 try" } else { "free" }
-        </small>
+        if game.can_replay {
+          <small id="replay-cost">
+            if game.outcome is none { "1 try" } else { "free" }
+          </small>
+        }
       </span>
     }
   </button>

@@ -1,5 +1,6 @@
 .help { width: min(36rem, 100vw - 1.5rem); border: var(--line); }
-h2 { margin: 0; font: 700 1.5rem var(--font-heading); outline: none; }
+h2 { margin: 0 0 8px; font: 700 1.5rem var(--font-heading); outline: none; }
+p { margin: 0; color: inherit; }
 
 ul { display: grid; gap: 10px; margin: 12px 0; padding: 0; list-style: none; }
 li { display: flex; align-items: center; gap: 12px; margin: 0; line-height: 1.35; }

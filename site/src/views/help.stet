@@ -25,8 +25,8 @@ pub view Help(on.close) {
         "He offends nobody, but that treat won't soothe her."
       </Rule>
       <Rule step={:map} title="An answer has nothing to spare.">
-        "She has to sit, and to stand if any one removable step is left out. Checking that takes a "
-        "try for each replay that isn't in your notebook yet."
+        "She has to sit, and to stand without any one step that no other needs. Checking takes a "
+        "try for each of those replays that isn't in your notebook yet."
       </Rule>
     </ul>
     <p>"An automatic search has solved the same morning. Can you do it in fewer tries?"</p>

@@ -25,6 +25,12 @@ a[aria-current] { border-color: var(--ink); background: white; }
 
 .tassels { display: flex; justify-content: center; }
 
+@media (max-width: 560px) {
+  header { margin-bottom: 8px; }
+  nav { flex-basis: 100%; gap: 0; }
+  a { padding: 0 4px; }
+}
+
 @media print {
   header { display: none; }
 }

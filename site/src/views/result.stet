@@ -34,7 +34,7 @@ pub view Result(game: play, number: Number, answer: Routine, score: Score) {
       </hgroup>
       <div class="actions">
         <button class="ghost" on.click={game.start_over()}>"Start over"</button>
-        <button on.click={Window.print()}>"Print"</button>
+        <button class="wide-only" on.click={Window.print()}>"Print"</button>
         <button on.click={copy_challenge()}>"Copy a challenge"</button>
         <a class="button primary" href="?morning={library.after(number)}">"Next llama"</a>
       </div>

@@ -32,7 +32,7 @@
   padding: 4px 10px;
   border: solid var(--ink);
   border-width: 0 2px 2px 0;
-  background: #ffe59a;
+  background: var(--highlight);
   font-size: 0.85rem;
   font-weight: 700;
 }

@@ -1,4 +1,4 @@
-.logbook header { display: flex; align-items: center; gap: 6px; }
+.logbook header { display: flex; flex-wrap: wrap; align-items: center; gap: 6px; }
 .logbook h2 { margin: 0 auto 0 0; font: 700 1.1rem var(--font-heading); }
 .logbook .trials { max-height: max(9rem, 62vh - 19.5rem); overflow-y: auto; }
 .hint { margin: 6px 0 0; color: var(--faint); font-size: 0.85rem; }
@@ -21,7 +21,7 @@
 .trail .trial { min-height: 0; padding: 0; font-size: 0.75rem; line-height: 17px; }
 
 button.trial:hover { background: var(--hover); }
-button.trial[aria-current] { background: #ffe59a; }
+button.trial[aria-current] { background: var(--highlight); }
 
 .count { color: var(--faint); text-align: right; font-variant-numeric: tabular-nums; }
 .ending { color: var(--stood); font-weight: 700; text-align: left; }
@@ -31,3 +31,9 @@ svg { width: 100%; height: 14px; fill: #7fb8b2; }
 svg.sat { fill: #dd7ea6; }
 .slots { stroke: #cdbfa8; stroke-width: 2; }
 .hummed { fill: var(--ink); }
+
+@media (max-width: 860px) {
+  .logbook { order: 1; }
+  .logbook .trials { max-height: none; }
+  button.trial { min-height: 36px; }
+}

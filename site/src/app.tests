@@ -93,7 +93,7 @@ test "going Back while asked about starting over erases nothing" {
 test "Strays goes back to the one that was last met" {
   tab = open_tab("/")
   tab.click("Strays")
-  expect headline(tab) == "Thirty ordinary steps, and Socorro sat."
+  expect headline(tab) == "Thirty ordinary steps, and Quinoa sat."
   tab.click("Meet another stray")
   tab.click("Friday, 0 tassels")
   tab.click("Strays")

@@ -44,7 +44,7 @@ pub fn of_routine(story: Story, notebook: Notebook, routine: Routine) -> Report 
     some(:stands) => (
       :stood,
       "She stands, after {steps}.",
-      "Either part of the cause is missing, or a treat made up for it.",
+      "Some of the cause is missing, or else a treat made up for it.",
     )
   }
 

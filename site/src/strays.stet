@@ -24,15 +24,15 @@ const morals: List<Text> = [
   "Her grandmother warned her about mornings like this.",
 ]
 
-pub fn stray(number: Int) -> Story {
+pub fn stray(number: Size) -> Story {
   var rng = random.new(number)
   morning = invent_morning(edit rng)
-  llama = pick(edit rng, names)
+  llama = names[number % names.size]
   Story {
     title: "Stray {number}",
     llama,
     coat: pick(edit rng, Coat.all),
-    gossip: "Nobody knows {llama}. She has two grudges, of two or three steps each. Either will do.",
+    gossip: "Nobody knows {llama}. She has two grudges, of two or three steps each. Find one.",
     morals: Map.of(morning.grudges, grudge => (grudge, pick(edit rng, morals))),
     morning,
   }

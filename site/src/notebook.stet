@@ -85,6 +85,16 @@ pub fn Notebook.submit(edit self, routine: Routine) -> Verdict {
 
   claim @morning == old @morning
 
+  // No try is ever refunded, and an answer only counts once the notebook has the evidence for it.
+  claim (old @trials).is_prefix_of(@trials)
+  claim if result == :accepted {
+    every at in 0..step_count {
+      if @morning.can_remove(routine, at) {
+        any trial in @trials { trial.routine == routine.without(at) and not trial.does_sit }
+      }
+    }
+  }
+
   match @replay(routine) {
     :impossible => return :impossible
     :stands => return :stands

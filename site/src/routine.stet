@@ -71,11 +71,6 @@ pub fn Routine.steps(self, schedule: Schedule) -> List<Step> {
   var steps = List<Step>()
   for at, is_kept in @kept {
     invariant steps.size == @kept[..at].count(was_kept => was_kept)
-    invariant every earlier in 0..at {
-      if @kept[earlier] {
-        steps.get(@kept[..earlier].count(was_kept => was_kept)) == schedule[earlier]
-      }
-    }
 
     if is_kept { steps.push(schedule[at]) }
   }

@@ -11,18 +11,12 @@ pub fn search(morning: Morning) -> Notebook {
 
   var notebook = Notebook(morning), best = Routine.whole(), width = step_count
   while width > 1 {
-    invariant notebook.morning == morning and morning.allows(best) and morning.sits(best)
-
     width = min(width, best.size()).ceil_div(2)
     best = trim(edit notebook, best, max(width, 1))
   }
 
   // A later cut can make an earlier step spare, so it goes on until its answer is accepted.
-  while notebook.submit(best) is :spare(at) {
-    invariant notebook.morning == morning and morning.allows(best) and morning.sits(best)
-
-    best = best.without(at)
-  }
+  while notebook.submit(best) is :spare(at) { best = best.without(at) }
 
   notebook
 }

@@ -108,9 +108,9 @@ test "an address that names no morning says so" {
 
 test "hums and thefts are marked, but only once they've been seen" {
   tab = open_tab("/?morning=4")
-  expect marks(tab) == ["goat ate it"]
+  expect marks(tab) == ["goat ate it"] and tab.count(css(".yard .goat")) == 1
   click_step(tab, 9)
-  expect marks(tab) == []
+  expect marks(tab) == [] and tab.count(css(".yard .goat")) == 0
   tab.click("Replay")
   wait(1s)
   expect marks(tab) == []

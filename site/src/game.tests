@@ -102,3 +102,13 @@ test "no answer is taken in the middle of a replay" {
   wait(5s)
   expect not tab.is_disabled("Give as answer")
 }
+
+test "a step is only said to matter to a routine that makes her sit" {
+  tab = open_tab("/")
+  keep_only(tab, [10])
+  replay(tab)
+  click_step(tab, 22)
+  expect marks(tab) == []
+  replay(tab)
+  expect marks(tab) == ["✓ matters"]
+}

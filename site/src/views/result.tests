@@ -63,5 +63,6 @@ test "Friday's longer cause counts, but isn't as short as the search's" {
     == ["Thirty steps came down to 5. You beat the search by 15 tries."]
   expect tab.texts(css(".effort p"))[1] == "18 tries, to get down to 2 steps"
   expect tab.has_text(css(".award .missed"), "As short as the search's")
-  expect tab.is_visible("Friday, 2 tassels")
+  expect tab.is_visible("Friday, 2 tassels") and tab.count(css("nav .earned")) == 2
+  expect tab.texts(css(".slight .caption")) == ["9. Add ear tassels", "25. Perch the hen"]
 }

@@ -11,7 +11,8 @@ test "the notebook lists each try, newest first, with a cell for each step" {
   replay(tab)
   expect tab.texts(css(".logbook .count")) == ["2", "1", "–"]
   expect tab.texts(css(".logbook .ending")) == ["stood", "sat", "sat"]
-  expect tab.count(css(".logbook li:nth-child(2) rect")) == 3
+  expect tab.count(css(".logbook li:nth-child(2) svg.sat rect")) == 3
+  expect tab.texts(css(".logbook [aria-current] .count")) == ["2"]
   expect tab.attribute(css(".logbook li:first-child rect:first-of-type"), "x") == "65"
   expect tab.attribute(css(".logbook li:first-child rect:last-of-type"), "x") == "310"
 }

@@ -16,8 +16,8 @@ pub view Result(game: play, number: Number, answer: Routine, score: Score) {
   action copy_challenge() {
     skip if running
 
-    (address, _) = document.url.cut('?')
-    challenge = "I found out why {game.story.llama} the llama sat in {score.player.tries} tries. "
+    (address, _) = document.url.cut('#').0.cut('?')
+    challenge = "I took {score.player.tries} tries to learn why {game.story.llama} the llama sat. "
       + "The automatic search took {score.search.tries}. Your turn: {address}?morning={number}"
     if await Clipboard.write(challenge) {
       toasts.show("Copied, with no spoilers.", kind: :success)

@@ -51,7 +51,7 @@ test "a challenge has the score and a link to the same morning" {
   expect tab.is_visible("Copied, with no spoilers.")
   (words, link) = (tab.copied() else "").cut_text(" Your turn: ")
   expect words
-    == "I found out why La Duquesa the llama sat in 3 tries. The automatic search took 18."
+    == "I took 3 tries to learn why La Duquesa the llama sat. The automatic search took 18."
   expect link is some(address) and address.starts_with("http") and address.ends_with("/?morning=5")
 }
 

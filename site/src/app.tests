@@ -1,5 +1,7 @@
 import test_tabs { css, open_tab, wait }
 import ./driver { click_step, detail, headline, keep_only, kept, marks, replay, tries }
+import ./library
+import ./search { search }
 
 with test_tabs
 
@@ -98,6 +100,19 @@ test "Strays goes back to the one that was last met" {
   tab.click("Friday, 0 tassels")
   tab.click("Strays")
   expect tab.texts(css(".gossip strong")) == ["Stray 7."]
+}
+
+// The mornings are pinned in native code, and a browser makes them again in JavaScript.
+test "a link opens the puzzle that's pinned for its number" {
+  number = each(library.Number(6), 42, 333, 666, 999)
+  morning = library.story(number).morning
+  rival = search(morning)
+  tab = open_tab("/?morning={number}")
+  expect tab.texts(css(".step .label")) == morning.schedule.map(step => Text(step.label))
+  expect tab.is_visible("The search took {rival.tries()}")
+  keep_only(tab, (rival.answer else panic("it's solved")).positions().map(at => at + 1))
+  tab.click("Give as answer")
+  expect tab.count(css(".moral")) == 1
 }
 
 test "an address that names no morning says so" {

@@ -4,12 +4,21 @@ import ./routine { Position, Routine }
 import ./step { Step }
 import ./temper
 
-// A treat is `eaten` if it changes nothing, and `hummed` if it cancels a grievance.
+// A treat is `hummed` if it cancels a grudge while none is complete. Any other that she gets is
+// just `eaten`.
 pub type Reaction = none_shown | eaten | hummed | stolen
 
 pub data Event { key position: Position, step: Step, reaction: Reaction }
 
 pub fn events(morning: Morning, routine: Routine) -> List<Event> {
+  spec performed = routine.steps(morning.schedule)
+  claim result.map(event => event.position) == routine.positions()
+  claim result.map(event => event.step) == performed
+  claim every i, event in result {
+    event.step == morning.schedule[event.position]
+      and event.reaction == true_reaction(morning, performed, i)
+  }
+
   steps = routine.steps(morning.schedule)
   var seen = List<Event>()
   for i, position in routine.positions() {
@@ -17,6 +26,18 @@ pub fn events(morning: Morning, routine: Routine) -> List<Event> {
   }
 
   seen
+}
+
+spec fn true_reaction(morning: Morning, steps: [Step], at: Int) -> Reaction {
+  if temper.she_hums(morning.grudges, steps, at) {
+    :hummed
+  } else if temper.she_eats(steps, at) {
+    :eaten
+  } else if temper.goat_takes(steps, at) {
+    :stolen
+  } else {
+    :none_shown
+  }
 }
 
 fn reaction(morning: Morning, steps: [Step], at: Size) -> Reaction {

@@ -10,9 +10,17 @@ pub type Schedule = [Step; step_count]
 // A choice of steps from a schedule. It only says which are kept, so it has no way to reorder them.
 pub data Routine { kept: [Bool; step_count] }
 
-pub fn Routine.whole() -> Routine { Routine { kept: [true; step_count] } }
+pub fn Routine.whole() -> Routine {
+  claim every is_kept in result.kept { is_kept }
 
-pub fn Routine.empty() -> Routine { Routine { kept: [false; step_count] } }
+  Routine { kept: [true; step_count] }
+}
+
+pub fn Routine.empty() -> Routine {
+  claim every is_kept in result.kept { not is_kept }
+
+  Routine { kept: [false; step_count] }
+}
 
 // Numbers that aren't positions are ignored.
 pub fn Routine.keeping(positions: [Int]) -> Routine {
@@ -28,9 +36,13 @@ pub fn Routine.size(self) -> Int { @kept.count(is_kept => is_kept) }
 pub fn Routine.positions(self) -> List<Position> {
   claim every at in 0..step_count { result.has(at) == @kept[at] }
   claim every i in 1..result.size { result[i - 1] < result[i] }
+  claim result.size == @size()
+  claim every i, at in result { @kept[at] and @kept[..at].count(is_kept => is_kept) == i }
 
   var positions = List<Position>()
   for at in 0..step_count {
+    invariant positions.size == @kept[..at].count(is_kept => is_kept)
+
     if @kept[at] { positions.push(at) }
   }
 
@@ -62,6 +74,7 @@ pub fn Routine.halves(self) -> (Routine, Routine) {
 // The steps that a trial performs: the kept ones, in their original order.
 pub fn Routine.steps(self, schedule: Schedule) -> List<Step> {
   claim result.size == @size()
+  claim result == @positions().map(at => schedule[at])
   claim every at in 0..step_count {
     if @kept[at] {
       result.get(@kept[..at].count(is_kept => is_kept)) == schedule[at]
@@ -75,5 +88,6 @@ pub fn Routine.steps(self, schedule: Schedule) -> List<Step> {
     if is_kept { steps.push(schedule[at]) }
   }
 
+  prove every i, at in @positions() { steps[i] == schedule[at] }
   steps
 }

@@ -1,3 +1,4 @@
+import ./events { events }
 import ./routine { Routine }
 import ./search { search }
 
@@ -28,4 +29,16 @@ test "the search finds each intended cause, and sets a score that can be beaten"
   answers = notebooks.filter_map(notebook => notebook.answer?.positions())
   expect answers == [[9, 21], [6, 10, 12, 14, 23], [8, 19, 26], [4, 12, 21], [2, 16]]
   expect notebooks.map(notebook => notebook.tries()) == [19, 29, 26, 26, 18]
+}
+
+fn hums_on_friday(cards: [Int]) -> List<Int> {
+  seen = events(friday.morning, Routine.keeping(cards.map(card => card - 1)))
+  seen.filter(event => event.reaction == :hummed).map(event => event.position + 1)
+}
+
+// These are numbered as on the cards: toenails 3, tassels 9, socks 17 and the carrot 18.
+test "on Friday she hums at the carrot, unless her other grudge is already complete" {
+  expect hums_on_friday([9, 18]) == [18]
+  expect hums_on_friday([3, 9, 18]) == [18]
+  expect hums_on_friday([3, 9, 17, 18]) == []
 }

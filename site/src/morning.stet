@@ -31,3 +31,16 @@ pub spec fn is_answer(morning: Morning, routine: Routine) -> Bool {
     if morning.can_remove(routine, at) { not morning.sits(routine.without(at)) }
   }
 }
+
+// The claims about tries and answers are written with these three methods, so here is what each
+// means, in terms of the steps that are performed.
+pub proof fn methods_follow_the_rules(morning: Morning, routine: Routine, at: Position) {
+  spec performed = routine.steps(morning.schedule)
+  spec shorter = routine.without(at).steps(morning.schedule)
+  claim morning.allows(routine) == needs.can_be_done(performed)
+  claim morning.can_remove(routine, at) == (routine.kept[at] and needs.can_be_done(shorter))
+  claim morning.sits(routine) == temper.completes_any(morning.grudges, performed)
+
+  needs.possible_means_it_can_be_done(morning.schedule, routine)
+  needs.possible_means_it_can_be_done(morning.schedule, routine.without(at))
+}

@@ -1,6 +1,6 @@
 // Some steps need earlier ones, so not every routine can be carried out.
 import ./routine { Position, Routine, Schedule, step_count }
-import ./step { need }
+import ./step { Step, need }
 
 // Whether the step at this position has what it needs, from a kept step before it.
 pub fn is_supported(schedule: Schedule, routine: Routine, at: Position) -> Bool {
@@ -83,4 +83,54 @@ pub fn with_suppliers(schedule: Schedule, routine: Routine) -> Routine {
   }
 
   mended
+}
+
+// The rule for "possible", which calls none of the code above: each step that's performed comes
+// after the one that it needs.
+pub spec fn can_be_done(steps: [Step]) -> Bool {
+  every i in 0..steps.size { has_its_need(steps, i) }
+}
+
+spec fn has_its_need(steps: [Step], i: Int) -> Bool {
+  if need(steps[i]) is some(needed) {
+    any earlier in 0..i { steps[earlier] == needed }
+  } else {
+    true
+  }
+}
+
+pub proof fn possible_means_it_can_be_done(schedule: Schedule, routine: Routine) {
+  claim is_possible(schedule, routine) == can_be_done(routine.steps(schedule))
+
+  positions = routine.positions()
+  steps = routine.steps(schedule)
+  prove every i, at in positions {
+    is_supported(schedule, routine, at) == has_its_need(steps, i)
+  } by {
+    supported_means_it_has_its_need(schedule, routine, positions, steps, i)
+  }
+}
+
+proof fn supported_means_it_has_its_need(
+  schedule: Schedule,
+  routine: Routine,
+  positions: [Position],
+  steps: [Step],
+  i: Int,
+) {
+  require 0 <= i < positions.size and steps.size == positions.size
+  require every at in 0..step_count { positions.has(at) == routine.kept[at] }
+  require every j in 1..positions.size { positions[j - 1] < positions[j] }
+  require every j, at in positions { steps[j] == schedule[at] }
+  claim is_supported(schedule, routine, positions[i]) == has_its_need(steps, i)
+
+  prove every j in 0..positions.size { (j < i) == (positions[j] < positions[i]) }
+}
+
+// A harmless step is never held in an answer unless a later one needs it.
+pub proof fn only_a_needed_step_is_fixed(schedule: Schedule, routine: Routine, at: Position) {
+  require is_possible(schedule, routine) and routine.kept[at]
+  claim is_removable(schedule, routine, at) or any later in at + 1..step_count {
+    routine.kept[later] and need(schedule[later]) == schedule[at]
+  }
 }

@@ -27,15 +27,28 @@ pub fn is_removable(schedule: Schedule, routine: Routine, at: Position) -> Bool 
   routine.kept[at] and is_possible(schedule, routine.without(at))
 }
 
-// The nearest earlier step that would give this one what it needs.
+// The earlier step that would give this one what it needs. If that step comes more than once, it's
+// the first, which will do for every step that needs it.
 pub fn supplier(schedule: Schedule, at: Position) -> Position? {
   claim if result is some(earlier) { earlier < at and need(schedule[at]) == schedule[earlier] }
+  claim if result is some(earlier) { is_first(schedule, earlier) }
   claim if result is none {
     every earlier in 0..at { need(schedule[at]) != schedule[earlier] }
   }
 
   needed = try need(schedule[at])
-  try schedule[..at].find_last_where(step => step == needed)
+  try schedule[..at].find(needed)
+}
+
+spec fn is_first(schedule: Schedule, at: Position) -> Bool {
+  every earlier in 0..at { schedule[earlier] != schedule[at] }
+}
+
+// The step at `later` is kept, and nothing but the one at `at` gives it what it needs.
+spec fn relies_on(schedule: Schedule, routine: Routine, later: Position, at: Position) -> Bool {
+  routine.kept[later] and need(schedule[later]) == schedule[at] and every other in 0..later {
+    if routine.kept[other] and schedule[other] == schedule[at] { other == at }
+  }
 }
 
 // Mends a routine by leaving out the steps that can't be done, and those that depend on them.
@@ -60,11 +73,23 @@ pub fn with_suppliers(schedule: Schedule, routine: Routine) -> Routine {
     if routine.kept[at] { result.kept[at] }
   }
 
+  // It puts back nothing that the routine could do without.
+  claim every at in 0..step_count {
+    if result.kept[at] and not routine.kept[at] { not is_possible(schedule, result.without(at)) }
+  }
+
   var mended = copy routine
   for at in reverse 0..step_count {
     invariant if is_possible(schedule, Routine.whole()) {
       every later in at + 1..step_count {
         not mended.kept[later] or is_supported(schedule, mended, later)
+      }
+    }
+
+    invariant every added in 0..step_count {
+      if mended.kept[added] and not routine.kept[added] {
+        is_first(schedule, added)
+          and any later in added + 1..step_count { relies_on(schedule, mended, later, added) }
       }
     }
 
@@ -79,6 +104,23 @@ pub fn with_suppliers(schedule: Schedule, routine: Routine) -> Routine {
     prove is_supported(schedule, mended, at)
     prove every other in 0..step_count {
       if is_supported(schedule, before, other) { is_supported(schedule, mended, other) }
+    }
+
+    prove relies_on(schedule, mended, at, earlier)
+    prove every added in 0..step_count {
+      every later in 0..step_count {
+        if is_first(schedule, added) and relies_on(schedule, before, later, added) {
+          relies_on(schedule, mended, later, added)
+        }
+      }
+    }
+  }
+
+  prove every added in 0..step_count {
+    every later in added + 1..step_count {
+      if relies_on(schedule, mended, later, added) {
+        not is_possible(schedule, mended.without(added))
+      }
     }
   }
 

@@ -80,7 +80,7 @@ pub fn Notebook.submit(edit self, routine: Routine) -> Verdict {
   claim if result == :impossible { @trials == old @trials }
   claim if result == :stands { not @morning.sits(routine) }
   claim if result is :spare(at) {
-    @morning.can_remove(routine, at) and @morning.sits(routine.without(at))
+    is_spare(@morning, routine, at) and @known(routine.without(at)) == :sits
   }
 
   claim @morning == old @morning
@@ -95,6 +95,18 @@ pub fn Notebook.submit(edit self, routine: Routine) -> Verdict {
     }
   }
 
+  // It never costs more than was quoted, and an accepted answer costs just that.
+  claim @trials.size - old @trials.size <= (old self).cost_to_submit(routine)
+  claim if result == :accepted {
+    @trials.size - old @trials.size == (old self).cost_to_submit(routine)
+  }
+
+  // Nobody pays for a replay that the check could have done without.
+  claim every i in old @trials.size..@trials.size {
+    @trials[i].routine == routine or is_needed_check(old self, routine, @trials[i].routine)
+  }
+
+  spec before = self
   match @replay(routine) {
     :impossible => return :impossible
     :stands => return :stands
@@ -102,16 +114,83 @@ pub fn Notebook.submit(edit self, routine: Routine) -> Verdict {
   }
 
   if @known_spare(routine) is some(at) { return :spare(at) }
-  for at in 0..step_count {
-    if routine.kept[at] and @replay(routine.without(at)) == :sits { return :spare(at) }
+  positions = routine.positions()
+  spec checks_start = @trials.size
+  prove every at in positions { routine.without(at) != routine }
+  prove every at in positions {
+    @known(routine.without(at)) == before.known(routine.without(at))
+  }
+
+  prove not shows_spare(before, routine)
+  prove before.cost_to_submit(routine)
+    == checks_start - before.trials.size + before.untried_cuts(routine, positions)
+  for done, at in positions {
+    invariant @morning == before.morning and @answer == before.answer
+    invariant before.trials.is_prefix_of(@trials)
+    invariant @trials.size == checks_start + before.untried_cuts(routine, positions[..done])
+    invariant every later in done..positions.size {
+      @known(routine.without(positions[later])) == before.known(routine.without(positions[later]))
+    }
+
+    invariant every earlier in 0..done { not is_spare(@morning, routine, positions[earlier]) }
+    invariant every earlier in 0..done {
+      if @morning.can_remove(routine, positions[earlier]) {
+        any trial in @trials {
+          trial.routine == routine.without(positions[earlier]) and not trial.does_sit
+        }
+      }
+    }
+
+    invariant every i in before.trials.size..@trials.size {
+      @trials[i].routine == routine or is_needed_check(before, routine, @trials[i].routine)
+    }
+
+    prove every j in 0..positions.size {
+      (j < done) == (positions[j] < at) and (j == done) == (positions[j] == at)
+    }
+
+    prove every earlier in 0..at { not is_spare(@morning, routine, earlier) }
+    prove is_needed_check(before, routine, routine.without(at))
+    prove every later in done + 1..positions.size {
+      routine.without(positions[later]) != routine.without(at)
+    }
+
+    prove before.untried_cuts(routine, positions[..done + 1])
+      <= before.untried_cuts(routine, positions)
+    if @replay(routine.without(at)) == :sits { return :spare(at) }
   }
 
   @answer = routine
   :accepted
 }
 
+spec fn is_spare(morning: Morning, routine: Routine, at: Position) -> Bool {
+  morning.can_remove(routine, at) and morning.sits(routine.without(at))
+}
+
+// A check only leaves a step out if she sits, the notebook shows no spare step yet, and no earlier
+// step has turned out to be spare.
+spec fn is_needed_check(notebook: Notebook, routine: Routine, tried: Routine) -> Bool {
+  notebook.morning.sits(routine)
+    and not shows_spare(notebook, routine)
+    and any at in 0..step_count {
+      routine.kept[at]
+        and tried == routine.without(at)
+        and every earlier in 0..at { not is_spare(notebook.morning, routine, earlier) }
+    }
+}
+
+spec fn shows_spare(notebook: Notebook, routine: Routine) -> Bool {
+  any at in 0..step_count {
+    routine.kept[at] and notebook.known(routine.without(at)) == :sits
+  }
+}
+
 // A step that the trials so far already show she'll sit without.
 fn Notebook.known_spare(self, routine: Routine) -> Position? {
+  claim (result is none) == not shows_spare(self, routine)
+  claim if result is some(at) { routine.kept[at] and @known(routine.without(at)) == :sits }
+
   routine.positions().first_where(at => @known(routine.without(at)) == :sits)
 }
 
@@ -121,7 +200,12 @@ pub fn Notebook.cost_to_submit(self, routine: Routine) -> Int {
   if outcome == :impossible or outcome == :stands { return 0 }
   own_cost = if outcome is none { 1 } else { 0 }
   if @known_spare(routine) is not none { return own_cost }
-  own_cost + routine.positions().count(at => @known(routine.without(at)) is none)
+  own_cost + @untried_cuts(routine, routine.positions())
+}
+
+// How many of these steps it would cost a try to leave out.
+fn Notebook.untried_cuts(self, routine: Routine, positions: [Position]) -> Int {
+  positions.count(at => @known(routine.without(at)) is none)
 }
 
 // The shortest routine that's known to make her sit. Of equally short ones, it's the earliest.

@@ -8,31 +8,83 @@ import ./routine { Routine }
 pub data Attempt { tries: List<List<Int>> = [], answer: List<Int>? = none }
 pub Attempt is Json
 
+// Whether this is the save of that notebook.
+spec fn Attempt.records(self, notebook: Notebook) -> Bool {
+  @tries.size == notebook.trials.size
+    and (every i, positions in @tries { Routine.keeping(positions) == notebook.trials[i].routine })
+    and if @answer is some(positions) {
+      notebook.answer == Routine.keeping(positions)
+    } else {
+      notebook.answer is none
+    }
+}
+
 fn Attempt.of(notebook: Notebook) -> Attempt {
+  claim result.records(notebook)
+  claim result.restore(notebook.morning) == notebook
+
   Attempt {
     tries: notebook.trials.map(trial => numbers(trial.routine)),
     answer: notebook.answer.map(answer => numbers(answer)),
   }
 }
 
-fn numbers(routine: Routine) -> List<Int> { routine.positions().map(at => Int(at)) }
+fn numbers(routine: Routine) -> List<Int> {
+  claim Routine.keeping(result) == routine
+
+  routine.positions().map(at => Int(at))
+}
 
 pub fn Attempt.restore(self, morning: Morning) -> Notebook {
+  claim result.morning == morning
+  claim every saved: Notebook {
+    if saved.morning == morning and @records(saved) { result == saved }
+  }
+
   var notebook = Notebook(morning)
-  for positions in @tries { notebook.replay(Routine.keeping(positions)) }
+  for done, positions in @tries {
+    invariant notebook.morning == morning and notebook.answer is none
+    invariant every saved: Notebook {
+      if saved.morning == morning and @records(saved) { notebook.trials == saved.trials[..done] }
+    }
+
+    notebook.replay(Routine.keeping(positions))
+  }
+
   if @answer is some(positions) { _ = notebook.submit(Routine.keeping(positions)) }
   notebook
 }
 
+// The page only changes a save by these two. Each does to it just what the notebook's own method
+// does, so all that's proved of a notebook holds across saving and loading.
 pub fn Attempt.replay(edit self, morning: Morning, routine: Routine) {
+  claim @restore(morning) == replayed((old self).restore(morning), routine)
+
   var notebook = @restore(morning)
   notebook.replay(routine)
   self = Attempt.of(notebook)
 }
 
 pub fn Attempt.submit(edit self, morning: Morning, routine: Routine) -> Verdict {
+  claim (@restore(morning), result) == submitted((old self).restore(morning), routine)
+
   var notebook = @restore(morning)
   verdict = notebook.submit(routine)
   self = Attempt.of(notebook)
   verdict
+}
+
+// A claim can't call a method that edits, so it calls these.
+fn replayed(take notebook: Notebook, routine: Routine) -> Notebook {
+  notebook.replay(routine)
+  notebook
+}
+
+fn submitted(take notebook: Notebook, routine: Routine) -> (Notebook, Verdict) {
+  verdict = notebook.submit(routine)
+  (notebook, verdict)
+}
+
+pub proof fn survives_json(attempt: Attempt) {
+  claim json.try_decode<Attempt>(json.encode(attempt)) == attempt
 }

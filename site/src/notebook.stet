@@ -24,8 +24,24 @@ pub type Notebook {
     trial.routine != Routine.whole() and every j in 0..i { @trials[j].routine != trial.routine }
   }
   claim if @answer is some(answer) { is_answer(@morning, answer) }
+  // The answer's checks have all been paid for, so loading it again costs nothing.
+  claim if @answer is some(answer) { has_evidence(@morning, @trials, answer) }
 
-pub fn Notebook.new(morning: Morning) -> Notebook { Notebook { morning, trials: [], answer: none } }
+spec fn has_evidence(morning: Morning, trials: [Trial], answer: Routine) -> Bool {
+  (answer == Routine.whole() or is_tried(trials, answer)) and every at in 0..step_count {
+    if morning.can_remove(answer, at) { is_tried(trials, answer.without(at)) }
+  }
+}
+
+pub spec fn is_tried(trials: [Trial], routine: Routine) -> Bool {
+  any trial in trials { trial.routine == routine }
+}
+
+pub fn Notebook.new(morning: Morning) -> Notebook {
+  claim result.morning == morning and result.trials.is_empty() and result.answer is none
+
+  Notebook { morning, trials: [], answer: none }
+}
 
 pub fn Notebook.tries(self) -> Int { @trials.size }
 
@@ -100,6 +116,8 @@ pub fn Notebook.submit(edit self, routine: Routine) -> Verdict {
   claim if result == :accepted {
     @trials.size - old @trials.size == (old self).cost_to_submit(routine)
   }
+
+  claim if has_evidence(@morning, old @trials, routine) { @trials == old @trials }
 
   // Nobody pays for a replay that the check could have done without.
   claim every i in old @trials.size..@trials.size {

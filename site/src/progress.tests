@@ -65,3 +65,26 @@ test "the game goes on if the save is unreadable, or storage is full" {
   tab.click("Give as answer")
   expect tab.texts(css(".award h3")) == ["You beat the search by 15 tries."]
 }
+
+// People already have saves like this, whose steps are counted from 0.
+test "a save keeps its name and its layout" {
+  tab = open_tab("/?morning=5")
+  tab.store(:local, "llama.morning.5", `{"tries":[[2,16,29],[2]],"answer":null}`)
+  tab.reload()
+  expect tries(tab) == 2 and kept(tab) == [3, 17, 30]
+  keep_only(tab, [3, 17])
+  tab.click("Give as answer")
+  expect tab.stored(:local, "llama.morning.5")
+    == `{"tries":[[2,16,29],[2],[2,16],[16]],"answer":[2,16]}`
+}
+
+test "a try from another tab that hasn't been heard of yet is kept, and isn't paid for twice" {
+  (button, expected) = each(("Replay", "2 tries"), ("Give as answer", "3 tries"))
+  tab = open_tab("/")
+  keep_only(tab, [10, 22])
+  tab.store(:local, "llama.morning.1", `{"tries":[[9],[9,21]]}`, is_heard: false)
+  expect tries(tab) == 0
+  tab.click(button)
+  wait(10s)
+  expect tab.texts(css(".tries span, .effort p"))[0].starts_with(expected)
+}

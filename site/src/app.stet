@@ -5,11 +5,22 @@ import widgets/shortcuts
 import ./game { play }
 import ./keys
 import ./library { Number }
+import ./progress
 import ./views/hunt { Hunt }
 import ./views/masthead { Masthead }
 import ./views/result { Result }
 
 const config = site.Config { base: "./" }
+
+// A notebook is only erased after a yes, and nothing goes around that to write a save.
+claim before progress.erase_save(_) { dialog.confirm returned true }
+
+claim never uses Storage.set except [
+  progress.save_replay,
+  progress.save_answer,
+  progress.erase_save,
+  masthead.save_last_stray,
+]
 
 view Page() {
   if library.parse(router.query("morning") else "1") is some(number) {

@@ -53,6 +53,42 @@ test "starting over asks first" {
   expect tries(tab) == 0 and kept(tab).size == 30
 }
 
+test "nothing but a yes erases a notebook, and no key spends a try behind the question" {
+  tab = open_tab("/")
+  tab.click("First half")
+  replay(tab)
+  keep_only(tab, [10, 22])
+  before = tab.stored(:local, "llama.morning.1")
+  tab.click("Start over")
+  expect tab.count(css("dialog")) == 1
+  tab.press("r")
+  match each(0..3) {
+    0 => tab.click("Cancel")
+    1 => tab.press("escape")
+    else => tab.reload()
+  }
+
+  wait(10s)
+  expect tab.count(css("dialog")) == 0 and tries(tab) == 1
+  expect tab.stored(:local, "llama.morning.1") == before
+}
+
+test "starting over erases that morning's tries and tassels in every tab, and no other morning's" {
+  (first, second) = (open_tab("/?morning=5"), open_tab("/"))
+  keep_only(first, [3, 17])
+  first.click("Give as answer")
+  first.click("Monday, 0 tassels")
+  keep_only(first, [10, 22])
+  first.click("Give as answer")
+  expect second.is_visible("Monday, 3 tassels")
+  first.click("Start over")
+  first.click("Erase")
+  for tab in [first, second] {
+    expect tries(tab) == 0
+    expect tab.is_visible("Monday, 0 tassels") and tab.is_visible("Friday, 3 tassels")
+  }
+}
+
 test "the game goes on if the save is unreadable, or storage is full" {
   tab = open_tab("/")
   tab.store(:local, "llama.morning.1", "not what was saved")

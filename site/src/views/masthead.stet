@@ -14,7 +14,7 @@ pub view Masthead(current: Number?) {
   task remember_stray {
     restart on current
 
-    if @is_stray and current is some(number) { @last_stray.set(number) }
+    if @is_stray and current is some(number) { save_last_stray(@last_stray, number) }
   }
 
   <header>
@@ -29,6 +29,9 @@ pub view Masthead(current: Number?) {
   </header>
   if @is_helping { <Help on.close={@is_helping = false}/> }
 }
+
+// This has a name so that the claims in app.stet can allow it.
+pub fn save_last_stray(last_stray: storage.slot<Int>, number: Number) { last_stray.set(number) }
 
 view Day(number: Number, is_current: Bool) {
   live saved = progress(number)

@@ -5,7 +5,7 @@ import ./events { events }
 import ./routine { Position, Routine }
 import ./step { Step }
 import ./story { Story }
-import ./temper
+import ./temper { Grudge }
 
 // A step that isn't a slight is only there because a later one needs it.
 pub data Panel { key position: Position, step: Step, is_slight: Bool, thought: Text, scene: Scene }
@@ -15,6 +15,23 @@ pub data Comic { panels: List<Panel>, ending: Scene, moral: Text }
 const shrugs: List<Text> = ["Fine.", "No objection.", "I'll allow it.", "If you must."]
 
 pub fn tell(story: Story, answer: Routine) -> Comic {
+  spec performed = answer.steps(story.morning.schedule)
+  claim result.panels.map(panel => panel.position) == answer.positions()
+  claim every i, panel in result.panels {
+    panel.step == story.morning.schedule[panel.position] and panel.scene.done == performed[..=i]
+  }
+
+  claim result.ending.done == performed and result.ending.pose == :sitting
+
+  // She complains of just the steps that complete one of her grudges, and the moral is its own.
+  claim any grudge in story.morning.grudges {
+    story.morals.get(grudge) == result.moral and blames(result.panels, grudge, performed)
+  }
+
+  claim every panel in result.panels {
+    if panel.is_slight { panel.thought == gripe(panel.step) } else { shrugs.has(panel.thought) }
+  }
+
   steps = answer.steps(story.morning.schedule)
   grudge = story.morning.grudges.first_where(held => temper.is_offended(held, steps))
     else panic("she sits after any answer")
@@ -32,6 +49,13 @@ pub fn tell(story: Story, answer: Routine) -> Comic {
 
   ending = Scene { coat: story.coat, done: steps, pose: :sitting, mood: :haughty }
   Comic { panels, ending, moral: story.morals.get(grudge) else panic("each grudge has a moral") }
+}
+
+spec fn blames(panels: [Panel], grudge: Grudge, steps: [Step]) -> Bool {
+  any places: List<Int> {
+    temper.offends_at(grudge, steps, places)
+      and every i, panel in panels { panel.is_slight == places.has(i) }
+  }
 }
 
 table gripe(step: Step) -> Str {

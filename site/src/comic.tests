@@ -1,4 +1,6 @@
 import ./library
+import ./needs
+import ./notebook { Notebook }
 import ./search { search }
 import ./step { need }
 
@@ -21,4 +23,37 @@ test "a panel that isn't a slight is needed by a later one" (number: library.Num
   for i, panel in panels {
     expect panel.is_slight or panels[i + 1..].any(later => need(later.step) == panel.step)
   }
+}
+
+// Every way to pick the grudge's steps from a schedule, in order, from this position on.
+fn occurrences(schedule: [Step], grudge: [Step], from: Int) -> List<List<Int>> {
+  first = grudge.first() else return [[]]
+  var found = List<List<Int>>()
+  for at in from..schedule.size {
+    if schedule[at] != first { continue }
+    for rest in occurrences(schedule, grudge[1..], at + 1) { found.push([at] + rest) }
+  }
+
+  found
+}
+
+// The search finds only one answer, and a player may find any.
+test "every answer to every morning has a comic, which blames each step that could be left out" {
+  set_time_limit(120s)
+  var told = 0
+  for number in 1..=library.last_number {
+    story = library.story(number)
+    morning = story.morning
+    for places in morning.grudges.flat_map(grudge => occurrences(morning.schedule, grudge, 0)) {
+      answer = needs.with_suppliers(morning.schedule, Routine.keeping(places))
+      var notebook = Notebook(morning)
+      if notebook.submit(answer) != :accepted { continue }
+      told += 1
+      for panel in tell(story, answer).panels {
+        expect panel.is_slight or not morning.can_remove(answer, panel.position)
+      }
+    }
+  }
+
+  expect told == 2446
 }

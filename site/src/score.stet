@@ -13,8 +13,17 @@ pub table Tassel | label: Str {
 // There's no score until both have an answer.
 pub fn score(player: Notebook, search: Notebook) -> Score? {
   claim (result is none) == (player.answer is none or search.answer is none)
+  claim if result is some(both) {
+    measures(both.player, player) and measures(both.search, search)
+  }
 
   Score { player: try effort(player), search: try effort(search) }
+}
+
+spec fn measures(figures: Effort, notebook: Notebook) -> Bool {
+  figures.tries == notebook.trials.size
+    and notebook.answer is some(answer)
+    and figures.steps == answer.kept.count(is_kept => is_kept)
 }
 
 fn effort(notebook: Notebook) -> Effort? {
@@ -40,6 +49,15 @@ pub fn Score.headline(self) -> Text {
     "The search beat you by {margin}."
   } else {
     "You tied with the search."
+  }
+}
+
+pub proof fn tassels_follow_the_notebooks(player: Notebook, search: Notebook) {
+  claim if player.answer is some(own) and search.answer is some(other) {
+    score(player, search) is some(both)
+      and both.has(:solved)
+      and both.has(:short) == (own.size() <= other.size())
+      and both.has(:quick) == (player.trials.size < search.trials.size)
   }
 }
 

@@ -1,5 +1,6 @@
 // What someone watching a replay sees happen at each step.
 import ./morning { Morning }
+import ./notebook { Notebook }
 import ./routine { Position, Routine }
 import ./step { Step }
 import ./temper
@@ -26,6 +27,21 @@ pub fn events(morning: Morning, routine: Routine) -> List<Event> {
   }
 
   seen
+}
+
+// What has been seen to happen in this routine, which is nothing until it's been tried.
+pub fn already_seen(notebook: Notebook, routine: Routine) -> List<Event> {
+  claim if notebook.has_seen(routine) {
+    result == events(notebook.morning, routine)
+  } else {
+    result.is_empty()
+  }
+
+  if notebook.known(routine) is some(:sits | :stands) {
+    events(notebook.morning, routine)
+  } else {
+    []
+  }
 }
 
 spec fn true_reaction(morning: Morning, steps: [Step], at: Int) -> Reaction {

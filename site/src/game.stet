@@ -1,6 +1,6 @@
 // The state of the morning that's being played.
 import widgets/dialog
-import ./events { events }
+import ./events { already_seen, events }
 import ./keys { Shortcut }
 import ./library { Number }
 import ./notebook { Notebook }
@@ -30,13 +30,10 @@ pub helper play(number: Number) {
   pub live can_replay = @routine != Routine.empty() and @outcome != :impossible
   pub live can_answer = @can_replay and @outcome != :stands and not @is_replaying
 
-  // What has been seen to happen in this routine, which is nothing until it's been tried.
   pub live seen = if @showing is some(showing) {
     events(@story.morning, @routine)[..showing.steps_done].list()
-  } else if @outcome is some(:sits | :stands) {
-    events(@story.morning, @routine)
   } else {
-    []
+    already_seen(@notebook, @routine)
   }
 
   pub live scene = if @is_replaying {
@@ -51,6 +48,17 @@ pub helper play(number: Number) {
     report.of_refusal(@story, refusal)
   } else {
     report.of_routine(@story, @notebook, @routine)
+  }
+
+  // spoilers.stet proves this of the plain functions. Here it's checked of the page's own state,
+  // after every event of every page test.
+  tested claim if @routine != Routine.whole()
+      and @saved.notebook.trials.all(trial => trial.routine != @routine) {
+    @scene.pose == :standing
+      and @seen.is_empty()
+      and @report.tone is :neutral | :refused
+      and @refusal is none
+      and not @is_replaying
   }
 
   pub fn choose(routine: Routine) {

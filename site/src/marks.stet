@@ -7,6 +7,28 @@ import ./routine { Position, Routine, Schedule }
 pub type Mark = unmarked | stranded | hummed | stolen | matters | spare
 
 pub fn at(notebook: Notebook, routine: Routine, seen: [Event], position: Position) -> Mark {
+  spec morning = notebook.morning
+  spec shorter = routine.without(position)
+  claim (result == :stranded)
+    == (routine.kept[position] and not needs.is_supported(morning.schedule, routine, position))
+
+  // What a tag says is true, and has been seen.
+  claim if result is :matters | :spare {
+    routine.kept[position]
+      and notebook.has_seen(routine)
+      and notebook.has_seen(shorter)
+      and morning.sits(routine)
+      and morning.sits(shorter) == (result == :spare)
+  }
+
+  claim if result == :hummed {
+    any event in seen { event.position == position and event.reaction == :hummed }
+  }
+
+  claim if result == :stolen {
+    any event in seen { event.position == position and event.reaction == :stolen }
+  }
+
   if not routine.kept[position] { return :unmarked }
   if not needs.is_supported(notebook.morning.schedule, routine, position) { return :stranded }
   reaction = seen.first_where(event => event.position == position)?.reaction

@@ -33,7 +33,7 @@ spec fn has_evidence(morning: Morning, trials: [Trial], answer: Routine) -> Bool
   }
 }
 
-pub spec fn is_tried(trials: [Trial], routine: Routine) -> Bool {
+spec fn is_tried(trials: [Trial], routine: Routine) -> Bool {
   any trial in trials { trial.routine == routine }
 }
 
@@ -44,6 +44,11 @@ pub fn Notebook.new(morning: Morning) -> Notebook {
 }
 
 pub fn Notebook.tries(self) -> Int { @trials.size }
+
+// Whether the routine has been paid for, or else is the whole morning, which everyone has seen.
+pub spec fn Notebook.has_seen(self, routine: Routine) -> Bool {
+  routine == Routine.whole() or is_tried(@trials, routine)
+}
 
 // How a routine ends, if that can be told without spending a try.
 pub fn Notebook.known(self, routine: Routine) -> Outcome? {
@@ -229,6 +234,7 @@ fn Notebook.untried_cuts(self, routine: Routine, positions: [Position]) -> Int {
 // The shortest routine that's known to make her sit. Of equally short ones, it's the earliest.
 pub fn Notebook.shortest_sit(self) -> Routine {
   claim @morning.allows(result) and @morning.sits(result)
+  claim @has_seen(result)  // It never gives away a routine that hasn't been paid for.
   claim every trial in @trials {
     if trial.does_sit { result.size() <= trial.routine.size() }
   }

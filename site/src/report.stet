@@ -12,6 +12,17 @@ pub data Report { tone: Tone, headline: Text, detail: Text }
 pub data Refusal { spare: Position?, cost: Int }
 
 pub fn of_routine(story: Story, notebook: Notebook, routine: Routine) -> Report {
+  claim result.tone
+    == if not notebook.morning.allows(routine) {
+      Tone.refused
+    } else if routine == Routine.empty() or not notebook.has_seen(routine) {
+      :neutral
+    } else if notebook.morning.sits(routine) {
+      :sat
+    } else {
+      :stood
+    }
+
   steps = routine.size().with_noun("step", "steps")
   if routine == Routine.whole() {
     return Report {

@@ -26,6 +26,8 @@ pub fn at_rest(story: Story, routine: Routine, outcome: Outcome?) -> Scene {
 
 // She keeps a straight face until the end, apart from enjoying her treats.
 pub fn mid_replay(story: Story, so_far: [Event]) -> Scene {
+  claim result.pose == :standing and result.mood is :calm | :pleased
+
   now = so_far.last()
   mood = if now?.reaction is some(:eaten | :hummed) { Mood.pleased } else { :calm }
   Scene { coat: story.coat, done: so_far.map(event => event.step), mood, now }

@@ -1,0 +1,259 @@
+// Plays Friday at random in two tabs, and compares what they show with a plain model. The model is
+// written from README.md, by the numbers on the cards, and calls none of the page's code.
+import random { Rng }
+import test_tabs { BrowserTab, css, open_tab }
+import ./driver { click_step, detail, headline, keep_only, kept, marks, replay, tries }
+
+with test_tabs
+
+const toenails = 3
+const apple = 7
+const tassels = 9
+const blanket = 11
+const goat = 12
+const saddle = 13
+const socks = 17
+const carrot = 18
+const tent = 21
+const hen = 25
+const clover = 28
+
+const cards: List<Int> = [
+  toenails,
+  apple,
+  tassels,
+  blanket,
+  goat,
+  saddle,
+  socks,
+  carrot,
+  tent,
+  hen,
+  clover,
+]
+
+const treats: List<Int> = [apple, carrot, clover]
+const short_cause: List<Int> = [toenails, socks]
+const long_cause: List<Int> = [tassels, blanket, saddle, tent, hen]
+
+fn needed_by(card: Int) -> Int? {
+  if card == saddle { return blanket }
+  if card == tent { return saddle }
+  if card == hen { return tent }
+  none
+}
+
+fn is_stuck(routine: [Int], card: Int) -> Bool {
+  needed_by(card) is some(needed) and not routine.has(needed)
+}
+
+fn is_possible(routine: [Int]) -> Bool { not routine.any(card => is_stuck(routine, card)) }
+
+fn without(routine: [Int], card: Int) -> List<Int> { routine.filter(other => other != card) }
+
+// The possible routines that have one step less.
+fn cuts(routine: [Int]) -> List<List<Int>> {
+  routine.map(card => without(routine, card)).filter(cut => is_possible(cut))
+}
+
+data Ending { does_sit: Bool = false, tags: Map<Int, Text> = Map() }
+
+fn ending(routine: [Int]) -> Ending {
+  var end = Ending {}, begun = List<Int>(), is_goat_hungry = false
+  for card in routine {
+    if card == toenails or card == tassels { begun.push(card) }
+    if card == socks and begun.has(toenails) { end.does_sit = true }
+    if card == hen and begun.has(tassels) { end.does_sit = true }
+    if card == goat { is_goat_hungry = true }
+    if not treats.has(card) { continue }
+    if is_goat_hungry {
+      is_goat_hungry = false
+      end.tags[card] = "goat ate it"
+    } else {
+      if not begun.is_empty() and not end.does_sit { end.tags[card] = "♥ hummed" }
+      begun.clear()
+    }
+  }
+
+  end
+}
+
+fn sits(routine: [Int]) -> Bool { ending(routine).does_sit }
+
+data Model { tried: List<List<Int>> = [] }
+
+fn Model.pay_for(edit self, routine: List<Int>) {
+  if not @tried.has(routine) { @tried.push(routine) }
+}
+
+fn Model.known_spare(self, routine: [Int]) -> Int? {
+  routine.first_where(card => @tried.has(without(routine, card)) and sits(without(routine, card)))
+}
+
+fn Model.can_answer(self, routine: List<Int>) -> Bool {
+  not routine.is_empty() and is_possible(routine) and (sits(routine) or not @tried.has(routine))
+}
+
+fn Model.quote(self, routine: List<Int>) -> Int {
+  replays = if @known_spare(routine) is not none { [routine] } else { [routine] + cuts(routine) }
+  replays.count(other => not @tried.has(other))
+}
+
+// Pays for the check, and returns the spare step that it finds.
+fn Model.check_answer(edit self, routine: List<Int>) -> Int? {
+  @pay_for(routine)
+  if not sits(routine) { return none }
+  if @known_spare(routine) is some(card) { return card }
+  for card in routine {
+    cut = without(routine, card)
+    if not is_possible(cut) { continue }
+    @pay_for(cut)
+    if sits(cut) { return card }
+  }
+
+  none
+}
+
+fn Model.tag(self, routine: List<Int>, card: Int) -> Text? {
+  if is_stuck(routine, card) { return "needs {try needed_by(card)}" }
+  if not @tried.has(routine) { return none }
+  if ending(routine).tags.get(card) is some(tag) { return tag }
+  if not sits(routine) or not @tried.has(without(routine, card)) { return none }
+  if sits(without(routine, card)) { "spare" } else { "✓ matters" }
+}
+
+// The headline and her pose.
+fn Model.stage(self, routine: List<Int>) -> (Text, Text) {
+  steps = routine.size.with_noun("step", "steps")
+  if routine.is_empty() { return ("No steps at all.", "standing") }
+  if not is_possible(routine) {
+    return ("That can't be done, so it costs no try.", "standing")
+  }
+
+  if not @tried.has(routine) { return ("{steps}, not tried yet.", "standing") }
+  if sits(routine) { return ("She sits, after {steps}.", "sitting") }
+  ("She stands, after {steps}.", "walking")
+}
+
+fn expect_hunt(tab: BrowserTab, model: Model, routine: List<Int>, was_refused: Bool = false) {
+  (words, pose) = model.stage(routine)
+  expect kept(tab) == routine and tries(tab) == model.tried.size
+  expect headline(tab) == if was_refused { "That's not the answer yet." } else { words }
+  expect tab.attribute(css(".yard"), "aria-label") == "La Duquesa, {pose}"
+  expect marks(tab) == routine.filter_map(card => model.tag(routine, card))
+
+  endings: List<Text> =
+    model.tried.reversed().map(tried => if sits(tried) { "sat" } else { "stood" })
+  expect tab.texts(css(".logbook .ending")) == endings + ["sat"]
+
+  replay_cost = if routine.is_empty() or not is_possible(routine) {
+    ""
+  } else if model.tried.has(routine) {
+    "free"
+  } else {
+    "1 try"
+  }
+
+  expect tab.texts(css("#replay-cost")).join("") == replay_cost
+
+  quote = model.quote(routine)
+  answer_cost = if not model.can_answer(routine) {
+    ""
+  } else if quote == 0 {
+    "free"
+  } else {
+    "up to {quote.with_noun("try", "tries")} to check"
+  }
+
+  expect tab.texts(css("#answer-cost")).join("") == answer_cost
+}
+
+// The search takes 18 tries to get down to 2 steps.
+fn expect_result(tab: BrowserTab, model: Model, answer: [Int]) {
+  effort = "{model.tried.size} tries, to get down to {answer.size} steps"
+  expect tab.texts(css(".effort p")) == [effort, "18 tries, to get down to 2 steps"]
+  expect tab.count(css(".award .earned")) == 1 + Int(answer.size <= 2) + Int(model.tried.size < 18)
+  expect tab.texts(css(".caption")).filter_map(text => text.cut('.').0.to_int()) == answer
+  expect tab.has_text(css(".moral"), if answer.has(hen) { "chicken" } else { "pedicure" })
+}
+
+// A cause or two, with other steps thrown in.
+fn near_a_cause(edit rng: Rng) -> List<Int> {
+  (has_short, has_long) = (rng.chance(0.6), rng.chance(0.5))
+  var routine = List<Int>()
+  for card in cards {
+    is_cause = (has_short and short_cause.has(card)) or (has_long and long_cause.has(card))
+    if is_cause or rng.chance(0.25) { routine.push(card) }
+  }
+
+  routine
+}
+
+fn with_what_it_needs(routine: [Int]) -> List<Int> {
+  var mended: List<Int> = routine
+  for card in reverse cards {
+    if mended.has(card) and needed_by(card) is some(needed) and not mended.has(needed) {
+      mended.push(needed)
+    }
+  }
+
+  mended.sorted()
+}
+
+// Gives the routine as the answer, and leaves out each spare step, until it counts or she stands.
+// Returns whether it counted.
+fn answer_and_trim(tab: BrowserTab, edit model: Model, edit routine: List<Int>) -> Bool {
+  loop {
+    tab.click("Give as answer")
+    spare = model.check_answer(routine)
+    if sits(routine) and spare is none { return true }
+    expect_hunt(tab, model, routine, was_refused: true)
+    card = spare else return false
+    expect detail(tab).contains("({card}).")
+    tab.click("Leave it out")
+    routine = without(routine, card)
+    expect_hunt(tab, model, routine)
+  }
+}
+
+test "two tabs show what a plain model of Friday does, move after move" {
+  set_time_limit(120s)
+  var rng = random.new(each(0..4)), model = Model {}, answers = 0
+  tabs = [open_tab("/?morning=5"), open_tab("/?morning=5")]
+  var routines: List<List<Int>> = [[], []]
+  for tab in tabs { tab.click("None") }
+
+  for _ in 0..40 {
+    turn = rng.below(2)
+    tab = tabs[turn]
+    edit routine = routines[turn]
+    move = rng.below(10)
+    if move < 2 or routine.is_empty() {
+      if move == 0 { tab.reload() }
+      routine = near_a_cause(edit rng)
+      keep_only(tab, routine.reversed())
+    } else if move < 4 {
+      card = routine[rng.below(routine.size)]
+      click_step(tab, card)
+      routine = without(routine, card)
+    } else if not is_possible(routine) {
+      tab.click("Put back what's needed")
+      routine = with_what_it_needs(routine)
+    } else if move < 7 or not model.can_answer(routine) {
+      replay(tab)
+      model.pay_for(routine)
+    } else if answer_and_trim(tab, edit model, edit routine) {
+      answers += 1
+      for either in tabs { expect_result(either, model, routine) }
+      for button in ["Start over", "Erase", "None"] { tab.click(button) }
+      model = Model {}
+      routine = []
+    } else {
+      continue
+    }
+
+    expect_hunt(tab, model, routine)
+  }
+
+  expect answers > 0
+}

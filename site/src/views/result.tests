@@ -66,3 +66,14 @@ test "Friday's longer cause counts, but isn't as short as the search's" {
   expect tab.is_visible("Friday, 2 tassels") and tab.count(css("nav .earned")) == 2
   expect tab.texts(css(".slight .caption")) == ["9. Add ear tassels", "25. Perch the hen"]
 }
+
+test "a printout has the comic, and none of the buttons or scores" {
+  tab = open_tab("/")
+  keep_only(tab, [10, 22])
+  tab.click("Give as answer")
+  screen_only = ["How to play", "Start over", "The search"]
+  for words in screen_only { expect tab.is_visible(words) }
+  tab.set_printing(true)
+  for words in screen_only { expect not tab.is_visible(words) }
+  expect tab.is_visible("Why Dolores sat") and tab.is_visible("And so she sat.")
+}

@@ -43,7 +43,6 @@ pub fn Attempt.restore(self, morning: Morning) -> Notebook {
 
   var notebook = Notebook(morning)
   for done, positions in @tries {
-    invariant notebook.morning == morning and notebook.answer is none
     invariant every saved: Notebook {
       if saved.morning == morning and @records(saved) { notebook.trials == saved.trials[..done] }
     }

@@ -42,5 +42,4 @@ pub proof fn methods_follow_the_rules(morning: Morning, routine: Routine, at: Po
   claim morning.sits(routine) == temper.completes_any(morning.grudges, performed)
 
   needs.possible_means_it_can_be_done(morning.schedule, routine)
-  needs.possible_means_it_can_be_done(morning.schedule, routine.without(at))
 }

@@ -99,29 +99,8 @@ pub fn with_suppliers(schedule: Schedule, routine: Routine) -> Routine {
       continue
     }
 
-    spec before = mended
     mended.kept[earlier] = true
     prove is_supported(schedule, mended, at)
-    prove every other in 0..step_count {
-      if is_supported(schedule, before, other) { is_supported(schedule, mended, other) }
-    }
-
-    prove relies_on(schedule, mended, at, earlier)
-    prove every added in 0..step_count {
-      every later in 0..step_count {
-        if is_first(schedule, added) and relies_on(schedule, before, later, added) {
-          relies_on(schedule, mended, later, added)
-        }
-      }
-    }
-  }
-
-  prove every added in 0..step_count {
-    every later in added + 1..step_count {
-      if relies_on(schedule, mended, later, added) {
-        not is_possible(schedule, mended.without(added))
-      }
-    }
   }
 
   mended

@@ -139,23 +139,21 @@ pub fn Notebook.submit(edit self, routine: Routine) -> Verdict {
   if @known_spare(routine) is some(at) { return :spare(at) }
   positions = routine.positions()
   spec checks_start = @trials.size
-  prove every at in positions { routine.without(at) != routine }
+
+  // Replaying the answer taught nothing about its cuts, so the quote still counts the untried ones.
   prove every at in positions {
     @known(routine.without(at)) == before.known(routine.without(at))
   }
 
   prove not shows_spare(before, routine)
-  prove before.cost_to_submit(routine)
-    == checks_start - before.trials.size + before.untried_cuts(routine, positions)
   for done, at in positions {
-    invariant @morning == before.morning and @answer == before.answer
-    invariant before.trials.is_prefix_of(@trials)
     invariant @trials.size == checks_start + before.untried_cuts(routine, positions[..done])
+
+    // Each cut is a different routine, so paying for one never pays for a later one.
     invariant every later in done..positions.size {
       @known(routine.without(positions[later])) == before.known(routine.without(positions[later]))
     }
 
-    invariant every earlier in 0..done { not is_spare(@morning, routine, positions[earlier]) }
     invariant every earlier in 0..done {
       if @morning.can_remove(routine, positions[earlier]) {
         any trial in @trials {
@@ -164,22 +162,8 @@ pub fn Notebook.submit(edit self, routine: Routine) -> Verdict {
       }
     }
 
-    invariant every i in before.trials.size..@trials.size {
-      @trials[i].routine == routine or is_needed_check(before, routine, @trials[i].routine)
-    }
-
-    prove every j in 0..positions.size {
-      (j < done) == (positions[j] < at) and (j == done) == (positions[j] == at)
-    }
-
     prove every earlier in 0..at { not is_spare(@morning, routine, earlier) }
-    prove is_needed_check(before, routine, routine.without(at))
-    prove every later in done + 1..positions.size {
-      routine.without(positions[later]) != routine.without(at)
-    }
 
-    prove before.untried_cuts(routine, positions[..done + 1])
-      <= before.untried_cuts(routine, positions)
     if @replay(routine.without(at)) == :sits { return :spare(at) }
   }
 

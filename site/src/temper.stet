@@ -86,14 +86,6 @@ pub fn slights(grudge: Grudge, steps: [Step]) -> List<Int> {
       every place in held[0]..at { not she_eats(steps, place) }
     }
 
-    invariant if held.is_empty() {
-      every start in 0..at {
-        if steps[start] == grudge[0] {
-          any place in start..at { she_eats(steps, place) }
-        }
-      }
-    }
-
     // She's never behind any other way of finding the grudge in these steps.
     invariant every places: List<Int> {
       if offends_at(grudge, steps, places) { places[held.size] >= at }

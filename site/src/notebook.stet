@@ -99,7 +99,8 @@ pub fn Notebook.submit(edit self, routine: Routine) -> Verdict {
   claim if result == :accepted { @answer == routine } else { @answer == old @answer }
   claim (result == :impossible) == not @morning.allows(routine)
   claim if result == :impossible { @trials == old @trials }
-  claim if result == :stands { not @morning.sits(routine) }
+  claim (result == :stands) == (@morning.allows(routine) and not @morning.sits(routine))
+  claim if result != :impossible { @has_seen(routine) }  // A refused answer is paid for too.
   claim if result is :spare(at) {
     is_spare(@morning, routine, at) and @known(routine.without(at)) == :sits
   }
@@ -122,6 +123,7 @@ pub fn Notebook.submit(edit self, routine: Routine) -> Verdict {
     @trials.size - old @trials.size == (old self).cost_to_submit(routine)
   }
 
+  // Giving an answer again, as loading a save does, is free.
   claim if has_evidence(@morning, old @trials, routine) { @trials == old @trials }
 
   // Nobody pays for a replay that the check could have done without.
@@ -154,6 +156,8 @@ pub fn Notebook.submit(edit self, routine: Routine) -> Verdict {
       @known(routine.without(positions[later])) == before.known(routine.without(positions[later]))
     }
 
+    // She stood without each step so far, and the notebook shows it.
+    invariant every earlier in 0..done { not is_spare(@morning, routine, positions[earlier]) }
     invariant every earlier in 0..done {
       if @morning.can_remove(routine, positions[earlier]) {
         any trial in @trials {
@@ -163,7 +167,6 @@ pub fn Notebook.submit(edit self, routine: Routine) -> Verdict {
     }
 
     prove every earlier in 0..at { not is_spare(@morning, routine, earlier) }
-
     if @replay(routine.without(at)) == :sits { return :spare(at) }
   }
 

@@ -136,6 +136,17 @@ test "hums and thefts are marked, but only once they've been seen" {
   expect tab.count(css(".logbook .hummed")) == 1
 }
 
+test "on Friday a treat is tagged with her hum, unless her other grudge is already complete" {
+  tab = open_tab("/?morning=5")
+  treat = each(18, 28)
+  keep_only(tab, [9, treat])
+  replay(tab)
+  expect tab.texts(css("#mark-{treat - 1}")) == ["♥ hummed"]
+  keep_only(tab, [3, 9, 17, treat])
+  replay(tab)
+  expect headline(tab) == "She sits, after 4 steps." and marks(tab) == []
+}
+
 test "a morning can be played by its shortcuts" {
   tab = open_tab("/")
   tab.press("1")

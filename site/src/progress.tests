@@ -89,6 +89,16 @@ test "starting over erases that morning's tries and tassels in every tab, and no
   }
 }
 
+test "erasing in one tab takes back what the other was showing of a try" {
+  (first, second) = (open_tab("/"), open_tab("/"))
+  keep_only(second, [10, 12, 22])
+  second.click("Give as answer")
+  if each(false, true) { second.click("Replay") }
+  first.click("Start over")
+  first.click("Erase")
+  expect headline(second) == "3 steps, not tried yet." and tries(second) == 0
+}
+
 test "the game goes on if the save is unreadable, or storage is full" {
   tab = open_tab("/")
   tab.store(:local, "llama.morning.1", "not what was saved")

@@ -134,3 +134,16 @@ test "a try from another tab that hasn't been heard of yet is kept, and isn't pa
   wait(10s)
   expect tab.texts(css(".tries span, .effort p"))[0].starts_with(expected)
 }
+
+// Either move would cost a tassel: the replay is an eighteenth try, and the answer is the long one.
+test "a tab that hasn't heard that the morning is solved doesn't change its score" {
+  tab = open_tab("/?morning=5")
+  keep_only(tab, [9, 11, 13, 21, 25])
+  misses = [1, 2, 3, 4, 5, 6, 8, 9, 10, 11, 13, 15, 16, 17].map(at => "[0,{at}]")
+  solved = `{"tries":[` + misses.join(",") + `,[2,16],[16],[2]],"answer":[2,16]}`
+  tab.store(:local, "llama.morning.5", solved, is_heard: false)
+  tab.click(each("Replay", "Give as answer"))
+  expect tab.stored(:local, "llama.morning.5") == solved
+  expect tab.texts(css(".effort p"))[0] == "17 tries, to get down to 2 steps"
+  expect tab.is_visible("Friday, 3 tassels")
+}

@@ -54,10 +54,16 @@ pub fn Attempt.restore(self, morning: Morning) -> Notebook {
   notebook
 }
 
+// Once a morning is solved its tries and its answer are final, so a tassel can't be lost.
+spec fn keeps_any_score(before: Notebook, after: Notebook) -> Bool {
+  before.answer is none or after == before
+}
+
 // The page only changes a save by these two. Each does to it just what the notebook's own method
 // does, so all that's proved of a notebook holds across saving and loading.
 pub fn Attempt.replay(edit self, morning: Morning, routine: Routine) {
   claim @restore(morning) == replayed((old self).restore(morning), routine)
+  claim keeps_any_score((old self).restore(morning), @restore(morning))
 
   var notebook = @restore(morning)
   notebook.replay(routine)
@@ -66,6 +72,7 @@ pub fn Attempt.replay(edit self, morning: Morning, routine: Routine) {
 
 pub fn Attempt.submit(edit self, morning: Morning, routine: Routine) -> Verdict {
   claim (@restore(morning), result) == submitted((old self).restore(morning), routine)
+  claim keeps_any_score((old self).restore(morning), @restore(morning))
 
   var notebook = @restore(morning)
   verdict = notebook.submit(routine)

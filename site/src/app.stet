@@ -39,7 +39,7 @@ view Morning(number: Number) {
     on.keydown={if @listener.press(event, keys.commands) is some(shortcut) { @game.run(shortcut) }}
   >
     <title>"{@game.story.title} · Why the Llama Sat"</title>
-    <Masthead current={number}/>
+    <Masthead current={number} current_score={@game.final_score}/>
     if @game.notebook.answer is some(answer) and @game.final_score is some(score) {
       <Result game={@game} number={number} answer={answer} score={score}/>
     } else {

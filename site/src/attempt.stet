@@ -59,22 +59,38 @@ spec fn keeps_any_score(before: Notebook, after: Notebook) -> Bool {
   before.answer is none or after == before
 }
 
-// The page only changes a save by these two. Each does to it just what the notebook's own method
-// does, so all that's proved of a notebook holds across saving and loading.
-pub fn Attempt.replay(edit self, morning: Morning, routine: Routine) {
-  claim @restore(morning) == replayed((old self).restore(morning), routine)
-  claim keeps_any_score((old self).restore(morning), @restore(morning))
+// The page only changes a save by these two. A move may come from a tab that's behind the save, so
+// it's here that a solved morning turns it away. Otherwise each does just what the notebook's own
+// method does, so all that's proved of a notebook holds across saving and loading.
+
+// Returns whether the replay may go ahead.
+pub fn Attempt.replay(edit self, morning: Morning, routine: Routine) -> Bool {
+  spec before = (old self).restore(morning)
+  claim result == (before.answer is none)
+  claim if result { @restore(morning) == replayed(before, routine) } else { self == old self }
+  claim keeps_any_score(before, @restore(morning))
 
   var notebook = @restore(morning)
+  if notebook.answer is not none { return false }
   notebook.replay(routine)
   self = Attempt.of(notebook)
+  true
 }
 
-pub fn Attempt.submit(edit self, morning: Morning, routine: Routine) -> Verdict {
-  claim (@restore(morning), result) == submitted((old self).restore(morning), routine)
-  claim keeps_any_score((old self).restore(morning), @restore(morning))
+// Returns none if the answer was turned away unchecked.
+pub fn Attempt.submit(edit self, morning: Morning, routine: Routine) -> Verdict? {
+  spec before = (old self).restore(morning)
+  claim (result is not none) == (before.answer is none)
+  claim if result is some(verdict) {
+    (@restore(morning), verdict) == submitted(before, routine)
+  } else {
+    self == old self
+  }
+
+  claim keeps_any_score(before, @restore(morning))
 
   var notebook = @restore(morning)
+  if notebook.answer is not none { return none }
   verdict = notebook.submit(routine)
   self = Attempt.of(notebook)
   verdict

@@ -85,14 +85,15 @@ pub helper play(number: Number) {
     if not @can_replay { return }
     @refusal = none
     before = @saved.notebook
-    @saved.replay(@routine)
+    if not @saved.replay(@routine) { return }
     if not Window.matches_media("(prefers-reduced-motion: reduce)") { act_out(before) }
   }
 
   pub fn answer() {
     if not @can_answer { return }
+    @refusal = none
     tries_before = @saved.notebook.tries()
-    verdict = @saved.submit(@routine)
+    verdict = @saved.submit(@routine) else return
     cost = @saved.notebook.tries() - tries_before
     @refusal = match verdict {
       :spare(at) => Refusal { spare: at, cost }

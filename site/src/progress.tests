@@ -147,3 +147,14 @@ test "a tab that hasn't heard that the morning is solved doesn't change its scor
   expect tab.texts(css(".effort p"))[0] == "17 tries, to get down to 2 steps"
   expect tab.is_visible("Friday, 3 tassels")
 }
+
+test "a free move isn't charged for in a tab that hasn't heard of an erase" {
+  tab = open_tab("/")
+  keep_only(tab, [10, 12, 22])
+  tab.click("Give as answer")
+  expect tab.texts(css("#replay-cost, #answer-cost")) == ["free", "free"]
+  tab.store(:local, "llama.morning.1", `{"tries":[]}`, is_heard: false)
+  tab.click(each("Replay", "Give as answer"))
+  expect headline(tab) == "3 steps, not tried yet." and tries(tab) == 0
+  expect tab.texts(css("#replay-cost, #answer-cost")) == ["1 try", "up to 4 tries to check"]
+}

@@ -60,27 +60,29 @@ spec fn keeps_any_score(before: Notebook, after: Notebook) -> Bool {
 }
 
 // The page only changes a save by these two. A move may come from a tab that's behind the save, so
-// it's here that a solved morning turns it away. Otherwise each does just what the notebook's own
-// method does, so all that's proved of a notebook holds across saving and loading.
+// it's turned away if the morning is solved, or if it could now cost more than the player was
+// `quoted`. Otherwise each does just what the notebook's own method does, so all that's proved of a
+// notebook holds across saving and loading.
 
 // Returns whether the replay may go ahead.
-pub fn Attempt.replay(edit self, morning: Morning, routine: Routine) -> Bool {
+pub fn Attempt.replay(edit self, morning: Morning, routine: Routine, quoted: Int) -> Bool {
   spec before = (old self).restore(morning)
-  claim result == (before.answer is none)
+  claim result == (before.answer is none and before.cost_to_replay(routine) <= quoted)
   claim if result { @restore(morning) == replayed(before, routine) } else { self == old self }
   claim keeps_any_score(before, @restore(morning))
+  claim if result { @restore(morning).tries() - before.tries() <= quoted }
 
   var notebook = @restore(morning)
-  if notebook.answer is not none { return false }
+  if notebook.answer is not none or notebook.cost_to_replay(routine) > quoted { return false }
   notebook.replay(routine)
   self = Attempt.of(notebook)
   true
 }
 
 // Returns none if the answer was turned away unchecked.
-pub fn Attempt.submit(edit self, morning: Morning, routine: Routine) -> Verdict? {
+pub fn Attempt.submit(edit self, morning: Morning, routine: Routine, quoted: Int) -> Verdict? {
   spec before = (old self).restore(morning)
-  claim (result is not none) == (before.answer is none)
+  claim (result is not none) == (before.answer is none and before.cost_to_submit(routine) <= quoted)
   claim if result is some(verdict) {
     (@restore(morning), verdict) == submitted(before, routine)
   } else {
@@ -88,9 +90,10 @@ pub fn Attempt.submit(edit self, morning: Morning, routine: Routine) -> Verdict?
   }
 
   claim keeps_any_score(before, @restore(morning))
+  claim if result is not none { @restore(morning).tries() - before.tries() <= quoted }
 
   var notebook = @restore(morning)
-  if notebook.answer is not none { return none }
+  if notebook.answer is not none or notebook.cost_to_submit(routine) > quoted { return none }
   verdict = notebook.submit(routine)
   self = Attempt.of(notebook)
   verdict

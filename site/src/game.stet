@@ -26,6 +26,8 @@ pub helper play(number: Number) {
   pub live is_replaying = @showing is not none
   pub live notebook = @showing?.before else @saved.notebook
   pub live outcome = @notebook.known(@routine)
+  pub live replay_cost = @notebook.cost_to_replay(@routine)
+  pub live answer_cost = @notebook.cost_to_submit(@routine)
   pub live can_halve = @routine.size() >= 2
   pub live can_replay = @routine != Routine.empty() and @outcome != :impossible
   pub live can_answer = @can_replay and @outcome != :stands and not @is_replaying
@@ -85,7 +87,7 @@ pub helper play(number: Number) {
     if not @can_replay { return }
     @refusal = none
     before = @saved.notebook
-    if not @saved.replay(@routine) { return }
+    if not @saved.replay(@routine, @replay_cost) { return }
     if not Window.matches_media("(prefers-reduced-motion: reduce)") { act_out(before) }
   }
 
@@ -93,7 +95,7 @@ pub helper play(number: Number) {
     if not @can_answer { return }
     @refusal = none
     tries_before = @saved.notebook.tries()
-    verdict = @saved.submit(@routine) else return
+    verdict = @saved.submit(@routine, @answer_cost) else return
     cost = @saved.notebook.tries() - tries_before
     @refusal = match verdict {
       :spare(at) => Refusal { spare: at, cost }

@@ -204,11 +204,15 @@ fn Notebook.known_spare(self, routine: Routine) -> Position? {
   routine.positions().first_where(at => @known(routine.without(at)) == :sits)
 }
 
+pub fn Notebook.cost_to_replay(self, routine: Routine) -> Int {
+  if @known(routine) is none { 1 } else { 0 }
+}
+
 // The most tries that giving this answer could cost.
 pub fn Notebook.cost_to_submit(self, routine: Routine) -> Int {
   outcome = @known(routine)
   if outcome == :impossible or outcome == :stands { return 0 }
-  own_cost = if outcome is none { 1 } else { 0 }
+  own_cost = @cost_to_replay(routine)
   if @known_spare(routine) is not none { return own_cost }
   own_cost + @untried_cuts(routine, routine.positions())
 }

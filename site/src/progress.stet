@@ -18,21 +18,35 @@ pub helper progress(number: Number, on.outside_change) {
   pub live rival = search(@story.morning)
   pub live final_score = score.score(@notebook, @rival)
 
-  pub fn replay(routine: Routine) -> Bool { save_replay(@saved, @story.morning, routine) }
+  pub fn replay(routine: Routine, quoted: Int) -> Bool {
+    save_replay(@saved, @story.morning, routine, quoted)
+  }
 
-  pub fn submit(routine: Routine) -> Verdict? { save_answer(@saved, @story.morning, routine) }
+  pub fn submit(routine: Routine, quoted: Int) -> Verdict? {
+    save_answer(@saved, @story.morning, routine, quoted)
+  }
 
   pub fn erase() { erase_save(@saved) }
 }
 
 // These three are outside the helper so that the claims in app.stet can name them. The first two
 // change the newest save, which may have a try from another tab that isn't shown yet.
-pub fn save_replay(saved: storage.slot<Attempt>, morning: Morning, routine: Routine) -> Bool {
-  saved.change(it => it.replay(morning, routine))
+pub fn save_replay(
+  saved: storage.slot<Attempt>,
+  morning: Morning,
+  routine: Routine,
+  quoted: Int,
+) -> Bool {
+  saved.change(it => it.replay(morning, routine, quoted))
 }
 
-pub fn save_answer(saved: storage.slot<Attempt>, morning: Morning, routine: Routine) -> Verdict? {
-  saved.change(it => it.submit(morning, routine))
+pub fn save_answer(
+  saved: storage.slot<Attempt>,
+  morning: Morning,
+  routine: Routine,
+  quoted: Int,
+) -> Verdict? {
+  saved.change(it => it.submit(morning, routine, quoted))
 }
 
 pub fn erase_save(saved: storage.slot<Attempt>) { saved.set(Attempt {}) }

@@ -30,7 +30,7 @@ view ReplayButton(game: play) {
         "Replay"
         if game.can_replay {
           <small id="replay-cost">
-            if game.outcome is none { "1 try" } else { "free" }
+            if game.replay_cost == 0 { "free" } else { "1 try" }
           </small>
         }
       </span>
@@ -39,7 +39,7 @@ view ReplayButton(game: play) {
 }
 
 view AnswerButton(game: play) {
-  cost = game.notebook.cost_to_submit(game.routine)
+  cost = game.answer_cost
 
   <button
     class="big"

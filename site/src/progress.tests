@@ -1,5 +1,5 @@
 import test_tabs { css, open_tab, wait }
-import ./driver { headline, keep_only, kept, replay, tries }
+import ./driver { detail, headline, keep_only, kept, replay, tries }
 
 with test_tabs
 
@@ -157,4 +157,13 @@ test "a free move isn't charged for in a tab that hasn't heard of an erase" {
   tab.click(each("Replay", "Give as answer"))
   expect headline(tab) == "3 steps, not tried yet." and tries(tab) == 0
   expect tab.texts(css("#replay-cost, #answer-cost")) == ["1 try", "up to 4 tries to check"]
+}
+
+test "a refusal doesn't count another tab's tries as its own" {
+  tab = open_tab("/")
+  keep_only(tab, [3, 10])
+  tab.store(:local, "llama.morning.1", `{"tries":[[0],[1],[2],[3]]}`, is_heard: false)
+  tab.click("Give as answer")
+  expect detail(tab) == "She stands, and an answer has to make her sit. Checking took 1 try."
+  expect tries(tab) == 5
 }

@@ -1,8 +1,8 @@
 // A tab that's been asleep shows one save, while storage may hold any other.
 import json
-import test_tabs { BrowserTab, css, open_blank_tab, wait }
+import test_tabs { BrowserTab, css, open_blank_tab }
 import ./attempt { Attempt }
-import ./driver { keep_only }
+import ./driver { detail, headline, keep_only }
 
 with test_tabs
 
@@ -47,7 +47,7 @@ fn tries_in(words: Str) -> Int {
   words.split(' ').list().filter_map(word => word.to_int()).sum()
 }
 
-test "whatever a tab has missed, a move costs no more than its button said" (
+test "whatever a tab has missed, a move costs no more than its button said, and says what it cost" (
   shown: Set<Pick>,
   newest: Set<Pick>,
   chosen: Pick,
@@ -69,6 +69,10 @@ test "whatever a tab has missed, a move costs no more than its button said" (
   paid = after.tries.size - before.tries.size
   expect after.tries[..before.tries.size] == before.tries
   expect paid <= quoted
+  if headline(tab) == "That's not the answer yet." {
+    said = if paid == 0 { "already showed that." } else { "took {paid.with_noun("try", "tries")}." }
+    expect detail(tab).ends_with(said)
+  }
 
   // A move is only turned away if a try that it counted on has gone.
   if every pick in shown { newest.has(pick) } { expect after.tries.has(positions_of(chosen)) }

@@ -8,6 +8,9 @@ import ./routine { Routine }
 pub data Attempt { tries: List<List<Int>> = [], answer: List<Int>? = none }
 pub Attempt is Json
 
+// What came of checking an answer, and how many tries that took.
+pub data Receipt { verdict: Verdict, cost: Int }
+
 // Whether this is the save of that notebook.
 spec fn Attempt.records(self, notebook: Notebook) -> Bool {
   @tries.size == notebook.trials.size
@@ -80,23 +83,25 @@ pub fn Attempt.replay(edit self, morning: Morning, routine: Routine, quoted: Int
 }
 
 // Returns none if the answer was turned away unchecked.
-pub fn Attempt.submit(edit self, morning: Morning, routine: Routine, quoted: Int) -> Verdict? {
+pub fn Attempt.submit(edit self, morning: Morning, routine: Routine, quoted: Int) -> Receipt? {
   spec before = (old self).restore(morning)
   claim (result is not none) == (before.answer is none and before.cost_to_submit(routine) <= quoted)
-  claim if result is some(verdict) {
-    (@restore(morning), verdict) == submitted(before, routine)
+  claim if result is some(receipt) {
+    (@restore(morning), receipt.verdict) == submitted(before, routine)
+      and receipt.cost == @restore(morning).tries() - before.tries()
   } else {
     self == old self
   }
 
   claim keeps_any_score(before, @restore(morning))
-  claim if result is not none { @restore(morning).tries() - before.tries() <= quoted }
+  claim if result is some(receipt) { 0 <= receipt.cost <= quoted }
 
   var notebook = @restore(morning)
   if notebook.answer is not none or notebook.cost_to_submit(routine) > quoted { return none }
+  tries_before = notebook.tries()
   verdict = notebook.submit(routine)
   self = Attempt.of(notebook)
-  verdict
+  Receipt { verdict, cost: notebook.tries() - tries_before }
 }
 
 // A claim can't call a method that edits, so it calls these.

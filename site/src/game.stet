@@ -94,12 +94,10 @@ pub helper play(number: Number) {
   pub fn answer() {
     if not @can_answer { return }
     @refusal = none
-    tries_before = @saved.notebook.tries()
-    verdict = @saved.submit(@routine, @answer_cost) else return
-    cost = @saved.notebook.tries() - tries_before
-    @refusal = match verdict {
-      :spare(at) => Refusal { spare: at, cost }
-      :stands => Refusal { spare: none, cost }
+    receipt = @saved.submit(@routine, @answer_cost) else return
+    @refusal = match receipt.verdict {
+      :spare(at) => Refusal { spare: at, cost: receipt.cost }
+      :stands => Refusal { spare: none, cost: receipt.cost }
       :accepted | :impossible => none
     }
   }

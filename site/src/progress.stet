@@ -1,9 +1,8 @@
 // A morning's notebook, which is kept in the browser and is the same in every tab.
 import storage
-import ./attempt { Attempt }
+import ./attempt { Attempt, Receipt }
 import ./library { Number }
 import ./morning { Morning }
-import ./notebook { Verdict }
 import ./routine { Routine }
 import ./score
 import ./search { search }
@@ -22,7 +21,7 @@ pub helper progress(number: Number, on.outside_change) {
     save_replay(@saved, @story.morning, routine, quoted)
   }
 
-  pub fn submit(routine: Routine, quoted: Int) -> Verdict? {
+  pub fn submit(routine: Routine, quoted: Int) -> Receipt? {
     save_answer(@saved, @story.morning, routine, quoted)
   }
 
@@ -30,7 +29,7 @@ pub helper progress(number: Number, on.outside_change) {
 }
 
 // These three are outside the helper so that the claims in app.stet can name them. The first two
-// change the newest save, which may have a try from another tab that isn't shown yet.
+// change the newest save, which another tab may have changed since this one heard of it.
 pub fn save_replay(
   saved: storage.slot<Attempt>,
   morning: Morning,
@@ -45,7 +44,7 @@ pub fn save_answer(
   morning: Morning,
   routine: Routine,
   quoted: Int,
-) -> Verdict? {
+) -> Receipt? {
   saved.change(it => it.submit(morning, routine, quoted))
 }
 

@@ -147,6 +147,13 @@ test "on Friday a treat is tagged with her hum, unless her other grudge is alrea
   expect headline(tab) == "She sits, after 4 steps." and marks(tab) == []
 }
 
+// The test above shows her silent at a treat that cancels the tassels, once the socks are on.
+test "the help says when she doesn't hum" {
+  tab = open_tab("/")
+  tab.click("How to play")
+  expect tab.has_text(css("dialog"), "She hums when it does, unless another is already complete.")
+}
+
 test "a morning can be played by its shortcuts" {
   tab = open_tab("/")
   tab.press("1")

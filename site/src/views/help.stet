@@ -19,7 +19,8 @@ pub view Help(on.close) {
         "There's no saddle without a blanket. An impossible routine is explained, and costs nothing."
       </Rule>
       <Rule step={:apple} title="A treat cancels an unfinished grudge.">
-        "She hums when it does. Once a grudge is complete, no treat will help."
+        "She hums when it does, unless another is already complete. Once a grudge is complete, no "
+        "treat will help."
       </Rule>
       <Rule step={:goat} title="The goat takes the next treat.">
         "He offends nobody, but that treat won't soothe her."

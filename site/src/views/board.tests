@@ -50,3 +50,12 @@ test "Shift extends the last click, and the keyboard can flip a card" {
   tab.key_up("shift")
   expect kept(tab) == [3, 4, 5, 6]
 }
+
+test "in a narrow window, the llama doesn't cover a button that the keyboard goes back to" {
+  tab = open_tab("/")
+  tab.resize(850, 560)
+  tab.focus(card(30))
+  for _ in 0..30 { tab.press("shift+tab") }
+  expect tab.is_focused("Second half")
+  expect not tab.bounding_box("Second half").overlaps(tab.bounding_box(css(".stage")))
+}

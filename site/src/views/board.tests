@@ -59,3 +59,18 @@ test "in a narrow window, the llama doesn't cover a button that the keyboard goe
   expect tab.is_focused("Second half")
   expect not tab.bounding_box("Second half").overlaps(tab.bounding_box(css(".stage")))
 }
+
+// The last size is a laptop's window at 400% zoom.
+test "at any size, no bar covers a card or a tool that has the focus" {
+  set_time_limit(120s)
+  (width, height) = each((320, 568), (360, 700), (640, 600), (860, 560), (1280, 600), (320, 256))
+  tab = open_tab("/?morning=2")
+  tab.resize(width, height)
+  click_step(tab, 15)  // Leaving out the saddle makes for the longest report.
+  tab.focus("All")
+  for key in List.filled(33, "tab") + List.filled(33, "shift+tab") {
+    tab.press(key)
+    box = tab.bounding_box(css(".board :focus"))
+    for bar in tab.bounding_boxes(css(".stage, .controls")) { expect not box.overlaps(bar) }
+  }
+}

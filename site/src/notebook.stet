@@ -126,7 +126,7 @@ pub fn Notebook.submit(edit self, routine: Routine) -> Verdict {
   // Giving an answer again, as loading a save does, is free.
   claim if has_evidence(@morning, old @trials, routine) { @trials == old @trials }
 
-  // Nobody pays for a replay that the check could have done without.
+  // Apart from the answer itself, nobody pays for a replay that the check could have done without.
   claim every i in old @trials.size..@trials.size {
     @trials[i].routine == routine or is_needed_check(old self, routine, @trials[i].routine)
   }

@@ -10,7 +10,7 @@ import ./temper
 pub fn search(morning: Morning) -> Notebook {
   claim result.morning == morning and result.answer is not none
 
-  // It only asks how she takes a routine through its notebook, which charges it, and has no hums.
+  // It only asks how she takes a routine through a notebook, which tells of no hums.
   claim never uses temper.slights except [Notebook.replay, Notebook.submit]
 
   var notebook = Notebook(morning), best = Routine.whole(), width = step_count

@@ -2,6 +2,7 @@ import router
 import site
 import widgets/dialog
 import widgets/shortcuts
+import widgets/toasts
 import ./game { play }
 import ./keys
 import ./library { Number }
@@ -46,6 +47,7 @@ view Morning(number: Number) {
       <Hunt game={@game} number={number}/>
     }
     <dialog.ConfirmDialog/>
+    <toasts.ToastList class.over-hunt={@game.notebook.answer is none}/>
   </div>
 }
 

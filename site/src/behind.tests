@@ -2,7 +2,7 @@
 import json
 import test_tabs { BrowserTab, css, open_blank_tab }
 import ./attempt { Attempt }
-import ./driver { detail, headline, keep_only }
+import ./driver { detail, headline, keep_only, says_turned_away }
 
 with test_tabs
 
@@ -69,10 +69,16 @@ test "whatever a tab has missed, a move costs no more than its button said, and 
   paid = after.tries.size - before.tries.size
   expect after.tries[..before.tries.size] == before.tries
   expect paid <= quoted
-  if headline(tab) == "That's not the answer yet." {
+  is_refused = headline(tab) == "That's not the answer yet."
+  if is_refused {
     said = if paid == 0 { "already showed that." } else { "took {paid.with_noun("try", "tries")}." }
     expect detail(tab).ends_with(said)
   }
+
+  // Either the move is made, or the page says why not.
+  was_made = is_refused or tab.is_visible("Skip to the end") or tab.is_visible("Why Dolores sat")
+  expect says_turned_away(tab) == not was_made
+  if not was_made { expect after == before }
 
   // A move is only turned away if a try that it counted on has gone.
   if every pick in shown { newest.has(pick) } { expect after.tries.has(positions_of(chosen)) }

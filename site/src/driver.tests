@@ -22,6 +22,12 @@ pub fn marks(tab: BrowserTab) -> List<Text> { tab.texts(css(".mark:not(:empty)")
 
 pub fn tries(tab: BrowserTab) -> Int? { tab.texts(css(".tries span")).join("").cut(' ').0.to_int() }
 
+pub fn says_turned_away(tab: BrowserTab) -> Bool {
+  tab.is_visible(
+    "This morning was changed in another tab, so that move wasn't made. No try was spent.",
+  )
+}
+
 // Replays what's kept, and watches it to the end.
 pub fn replay(tab: BrowserTab) {
   tab.click("Replay")

@@ -1,5 +1,6 @@
 // The state of the morning that's being played.
 import widgets/dialog
+import widgets/toasts
 import ./events { already_seen, events }
 import ./keys { Shortcut }
 import ./library { Number }
@@ -22,6 +23,7 @@ pub helper play(number: Number) {
   pub var routine: Routine = @saved.notebook.shortest_sit()
   var showing: Showing? = none
   pub var refusal: Refusal? = none  // Why the chosen routine was turned down as an answer.
+  var was_turned_away = false  // Whether the last move came too late for a change in another tab.
 
   pub live is_replaying = @showing is not none
   pub live notebook = @showing?.before else @saved.notebook
@@ -87,14 +89,17 @@ pub helper play(number: Number) {
     if not @can_replay { return }
     @refusal = none
     before = @saved.notebook
-    if not @saved.replay(@routine, @replay_cost) { return }
+    @was_turned_away = not @saved.replay(@routine, @replay_cost)
+    if @was_turned_away { return }
     if not Window.matches_media("(prefers-reduced-motion: reduce)") { act_out(before) }
   }
 
   pub fn answer() {
     if not @can_answer { return }
     @refusal = none
-    receipt = @saved.submit(@routine, @answer_cost) else return
+    checked = @saved.submit(@routine, @answer_cost)
+    @was_turned_away = checked is none
+    receipt = checked else return
     @refusal = match receipt.verdict {
       :spare(at) => Refusal { spare: at, cost: receipt.cost }
       :stands => Refusal { spare: none, cost: receipt.cost }
@@ -107,9 +112,19 @@ pub helper play(number: Number) {
 
     detail = "Your tries and tassels for this morning will be erased. Her grudges stay the same."
     if await dialog.confirm("Start over?", detail: detail, accept: "Erase", is_destructive: true) {
+      @was_turned_away = false
       @saved.erase()
       choose(Routine.whole())
     }
+  }
+
+  // Only a toast that has a button can be taken back, by stopping the task that waits for it.
+  task say_turned_away {
+    run while @was_turned_away
+
+    words = "This morning was changed in another tab, so that move wasn't made. No try was spent."
+    _ = await toasts.show_with_button(words, "OK", kind: :warning, duration: 0s)
+    @was_turned_away = false
   }
 
   fn skip_replay() {

@@ -1,5 +1,5 @@
 import test_tabs { css, open_tab, wait }
-import ./driver { detail, headline, keep_only, kept, replay, tries }
+import ./driver { detail, headline, keep_only, kept, replay, says_turned_away, tries }
 
 with test_tabs
 
@@ -133,6 +133,7 @@ test "a try from another tab that hasn't been heard of yet is kept, and isn't pa
   tab.click(button)
   wait(10s)
   expect tab.texts(css(".tries span, .effort p"))[0].starts_with(expected)
+  expect not says_turned_away(tab)
 }
 
 // Either move would cost a tassel: the replay is an eighteenth try, and the answer is the long one.
@@ -145,7 +146,36 @@ test "a tab that hasn't heard that the morning is solved doesn't change its scor
   tab.click(each("Replay", "Give as answer"))
   expect tab.stored(:local, "llama.morning.5") == solved
   expect tab.texts(css(".effort p"))[0] == "17 tries, to get down to 2 steps"
-  expect tab.is_visible("Friday, 3 tassels")
+  expect tab.is_visible("Friday, 3 tassels") and says_turned_away(tab)
+}
+
+test "a replay on a morning that was solved meanwhile shows the comic, and says why" {
+  tab = open_tab("/?morning=5")
+  keep_only(tab, [9, 11, 13, 21, 25])
+  tab.store(
+    :local,
+    "llama.morning.5",
+    `{"tries":[[2,16],[16],[2]],"answer":[2,16]}`,
+    is_heard: false,
+  )
+  replay(tab)
+  expect tab.texts(css(".caption"))
+    == ["3. Trim her toenails", "17. Pull on her socks", "And so she sat."]
+  expect tab.texts(css(".effort p"))[0] == "3 tries, to get down to 2 steps"
+  expect tab.count(css(".award .earned")) == 3 and says_turned_away(tab)
+}
+
+test "that a move was turned away is said until it's dismissed, or there's another move or morning" {
+  tab = open_tab("/")
+  keep_only(tab, [10, 22])
+  replay(tab)
+  tab.store(:local, "llama.morning.1", `{"tries":[]}`, is_heard: false)
+  tab.click("Replay")
+  wait(10m)
+  expect says_turned_away(tab)
+  tab.click(each("OK", "Replay", "Give as answer", "Friday, 0 tassels"))
+  wait(1s)
+  expect not says_turned_away(tab)
 }
 
 test "a free move isn't charged for in a tab that hasn't heard of an erase" {
@@ -157,6 +187,7 @@ test "a free move isn't charged for in a tab that hasn't heard of an erase" {
   tab.click(each("Replay", "Give as answer"))
   expect headline(tab) == "3 steps, not tried yet." and tries(tab) == 0
   expect tab.texts(css("#replay-cost, #answer-cost")) == ["1 try", "up to 4 tries to check"]
+  expect says_turned_away(tab)
 }
 
 test "a refusal doesn't count another tab's tries as its own" {
@@ -166,4 +197,19 @@ test "a refusal doesn't count another tab's tries as its own" {
   tab.click("Give as answer")
   expect detail(tab) == "She stands, and an answer has to make her sit. Checking took 1 try."
   expect tries(tab) == 5
+}
+
+test "the news that a move was turned away is in view, and doesn't hide the new price" {
+  set_time_limit(120s)
+  (width, height) = each((360, 700), (1280, 560))
+  tab = open_tab("/")
+  tab.resize(width, height)
+  keep_only(tab, [10, 22])
+  replay(tab)
+  tab.store(:local, "llama.morning.1", `{"tries":[]}`, is_heard: false)
+  tab.click("Replay")
+  wait(1s)
+  box = tab.bounding_box(css(".toast"))
+  expect 0.0 <= box.y and box.x + box.width <= F64(width)
+  expect not box.overlaps(tab.bounding_box(css(".controls")))
 }

@@ -45,7 +45,6 @@ pub view Result(game: play, number: Number, answer: Routine, score: Score) {
       <Side name="You" effort={score.player} notebook={game.notebook}/>
       <Side name="The search" effort={score.search} notebook={game.rival}/>
     </div>
-    <toasts.ToastList/>
   </main>
 }
 

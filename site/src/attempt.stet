@@ -105,12 +105,12 @@ pub fn Attempt.submit(edit self, morning: Morning, routine: Routine, quoted: Int
 }
 
 // A claim can't call a method that edits, so it calls these.
-fn replayed(take notebook: Notebook, routine: Routine) -> Notebook {
+pub fn replayed(take notebook: Notebook, routine: Routine) -> Notebook {
   notebook.replay(routine)
   notebook
 }
 
-fn submitted(take notebook: Notebook, routine: Routine) -> (Notebook, Verdict) {
+pub fn submitted(take notebook: Notebook, routine: Routine) -> (Notebook, Verdict) {
   verdict = notebook.submit(routine)
   (notebook, verdict)
 }

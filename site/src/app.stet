@@ -13,13 +13,13 @@ import ./views/result { Result }
 
 const config = site.Config { base: "./" }
 
-// A notebook is only erased after a yes, and nothing goes around that to write a save.
-claim before progress.erase_save(_) { dialog.confirm returned true }
+// A morning is only started over after a yes, and nothing goes around that to write a save.
+claim before progress.save_start_over(_, _, _) { dialog.confirm returned true }
 
 claim never uses Storage.set except [
   progress.save_replay,
   progress.save_answer,
-  progress.erase_save,
+  progress.save_start_over,
   masthead.save_last_stray,
 ]
 
@@ -41,8 +41,10 @@ view Morning(number: Number) {
   >
     <title>"{@game.story.title} · Why the Llama Sat"</title>
     <Masthead current={number} current_score={@game.final_score}/>
-    if @game.notebook.answer is some(answer) and @game.final_score is some(score) {
-      <Result game={@game} number={number} answer={answer} score={score}/>
+    if @game.notebook.answer is some(answer)
+        and @game.round_score is some(round)
+        and @game.final_score is some(score) {
+      <Result game={@game} number={number} answer={answer} round={round} score={score}/>
     } else {
       <Hunt game={@game} number={number}/>
     }

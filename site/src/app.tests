@@ -1,5 +1,7 @@
 import test_tabs { css, open_tab, wait }
-import ./driver { click_step, detail, headline, keep_only, kept, marks, replay, tries }
+import ./driver {
+  click_step, detail, headline, keep_only, kept, marks, practice_monday, replay, tries,
+}
 import ./library
 import ./search { search }
 
@@ -82,6 +84,7 @@ test "a replay doesn't follow the player to another morning" {
 test "going Back while asked about starting over erases nothing" {
   tab = open_tab("/?morning=2")
   tab.click("Monday, 0 tassels")
+  practice_monday(tab)
   tab.click("First half")
   replay(tab)
   tab.click("Start over")

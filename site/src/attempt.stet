@@ -1,4 +1,4 @@
-// What's saved of a morning. It only says what was tried, and the outcomes are worked out again
+// What's saved of a notebook. It only says what was tried, and the outcomes are worked out again
 // when it's loaded, so an edited save can't put a false trial or answer in a notebook.
 import json { Json }
 import ./morning { Morning }
@@ -57,13 +57,13 @@ pub fn Attempt.restore(self, morning: Morning) -> Notebook {
   notebook
 }
 
-// Once a morning is solved its tries and its answer are final, so a tassel can't be lost.
+// Once a notebook has an answer, that and its tries are final, so a tassel can't be lost.
 spec fn keeps_any_score(before: Notebook, after: Notebook) -> Bool {
   before.answer is none or after == before
 }
 
-// The page only changes a save by these two. A move may come from a tab that's behind the save, so
-// it's turned away if the morning is solved, or if it could now cost more than the player was
+// An attempt only grows by these two. A move may come from a tab that's behind the save, so it's
+// turned away if there's already an answer, or if it could now cost more than the player was
 // `quoted`. Otherwise each does just what the notebook's own method does, so all that's proved of a
 // notebook holds across saving and loading.
 

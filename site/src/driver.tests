@@ -1,5 +1,5 @@
 // Ways for a page test to play, and to read the page back. Steps are numbered as on the cards.
-import test_tabs { BrowserTab, css, wait }
+import test_tabs { BrowserTab, css, role, wait }
 
 pub fn card(number: Int) -> Text { css(".cards li:nth-child({number}) button") }
 
@@ -24,7 +24,7 @@ pub fn tries(tab: BrowserTab) -> Int? { tab.texts(css(".tries span")).join("").c
 
 pub fn says_turned_away(tab: BrowserTab) -> Bool {
   tab.is_visible(
-    "This morning was changed in another tab, so that move wasn't made. No try was spent.",
+    "This morning was changed in another tab, so that move wasn't made. No try was spent."
   )
 }
 
@@ -33,3 +33,22 @@ pub fn replay(tab: BrowserTab) {
   tab.click("Replay")
   wait(10s)
 }
+
+pub fn answer(tab: BrowserTab, numbers: [Int]) {
+  keep_only(tab, numbers)
+  tab.click("Give as answer")
+}
+
+// Starts over, from the result that counts.
+pub fn begin_practice(tab: BrowserTab) {
+  tab.click("Start over")
+  tab.click(role(:button, "Practice"))
+}
+
+// Solves Monday in 3 tries, for three tassels, and begins a practice round.
+pub fn practice_monday(tab: BrowserTab) {
+  answer(tab, [10, 22])
+  begin_practice(tab)
+}
+
+pub fn is_practice(tab: BrowserTab) -> Bool { tab.texts(css("main .badge")) == ["Practice"] }

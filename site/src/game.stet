@@ -18,7 +18,9 @@ pub helper play(number: Number) {
   live saved = progress(number, on.outside_change: choose(@routine))
   pub live story = @saved.story
   pub live rival = @saved.rival
-  pub live final_score = @saved.final_score
+  pub live final_score = @saved.final_score  // The score that counts, even in practice.
+  pub live round_score = @saved.round_score
+  pub live is_practice = @saved.round == :practice
 
   pub var routine: Routine = @saved.notebook.shortest_sit()
   var showing: Showing? = none
@@ -110,12 +112,26 @@ pub helper play(number: Number) {
   pub action start_over() {
     skip if running
 
-    detail = "Your tries and tassels for this morning will be erased. Her grudges stay the same."
-    if await dialog.confirm("Start over?", detail: detail, accept: "Erase", is_destructive: true) {
-      @was_turned_away = false
-      @saved.erase()
-      choose(Routine.whole())
+    // The round is noted before the question, since another tab could replace it meanwhile.
+    erased: Notebook? = if @is_practice { @saved.notebook } else { none }
+    is_agreed = if erased is none {
+      await dialog.confirm(
+        "Start over, for practice?",
+        detail: "Your score is kept, and practice earns no tassels. Her grudges stay the same.",
+        accept: "Practice",
+      )
+    } else {
+      await dialog.confirm(
+        "Start this round over?",
+        detail: "This round's tries will be erased, and nothing else. Your score is kept.",
+        accept: "Erase",
+        is_destructive: true,
+      )
     }
+
+    if not is_agreed { return }
+    @was_turned_away = not @saved.start_over(erased)
+    if not @was_turned_away { choose(Routine.whole()) }
   }
 
   // Only a toast that has a button can be taken back, by stopping the task that waits for it.

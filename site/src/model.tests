@@ -2,7 +2,7 @@
 // written from README.md, by the numbers on the cards, and calls none of the page's code.
 import random { Rng }
 import test_tabs { BrowserTab, css, open_tab }
-import ./driver { click_step, detail, headline, keep_only, kept, marks, replay, tries }
+import ./driver { click_step, detail, headline, keep_only, is_practice, kept, marks, replay, tries }
 
 with test_tabs
 
@@ -80,7 +80,13 @@ fn ending(routine: [Int]) -> Ending {
 
 fn sits(routine: [Int]) -> Bool { ending(routine).does_sit }
 
-data Model { tried: List<List<Int>> = [] }
+// The tries and the steps of the first accepted answer. Whatever is played after that is practice.
+data Score { tries: Int, steps: Int }
+
+// The search takes 18 tries to get down to 2 steps.
+fn Score.tassels(self) -> Int { 1 + Int(@steps <= 2) + Int(@tries < 18) }
+
+data Model { tried: List<List<Int>> = [], score: Score? = none }
 
 fn Model.pay_for(edit self, routine: List<Int>) {
   if not @tried.has(routine) { @tried.push(routine) }
@@ -138,6 +144,9 @@ fn Model.stage(self, routine: List<Int>) -> (Text, Text) {
 fn expect_hunt(tab: BrowserTab, model: Model, routine: List<Int>, was_refused: Bool = false) {
   (words, pose) = model.stage(routine)
   expect kept(tab) == routine and tries(tab) == model.tried.size
+  expect is_practice(tab) == (model.score is not none)
+  expect tab.is_visible("Start over") == (model.score is not none)
+  expect tab.count(css("nav .earned")) == (model.score?.tassels() else 0)
   expect headline(tab) == if was_refused { "That's not the answer yet." } else { words }
   expect tab.attribute(css(".yard"), "aria-label") == "La Duquesa, {pose}"
   expect marks(tab) == routine.filter_map(card => model.tag(routine, card))
@@ -168,11 +177,17 @@ fn expect_hunt(tab: BrowserTab, model: Model, routine: List<Int>, was_refused: B
   expect tab.texts(css("#answer-cost")).join("") == answer_cost
 }
 
-// The search takes 18 tries to get down to 2 steps.
-fn expect_result(tab: BrowserTab, model: Model, answer: [Int]) {
+fn expect_result(tab: BrowserTab, model: Model, answer: [Int], score: Score) {
   effort = "{model.tried.size} tries, to get down to {answer.size} steps"
   expect tab.texts(css(".effort p")) == [effort, "18 tries, to get down to 2 steps"]
-  expect tab.count(css(".award .earned")) == 1 + Int(answer.size <= 2) + Int(model.tried.size < 18)
+  for place in [".award", "nav"] { expect tab.count(css("{place} .earned")) == score.tassels() }
+  expect is_practice(tab) == (model.score is not none)
+  if model.score is not none {
+    tassels_earned = score.tassels().with_noun("tassel", "tassels")
+    expect tab.texts(css(".counted"))
+      == ["{score.tries} tries, to get down to {score.steps} steps, for {tassels_earned}"]
+  }
+
   expect tab.texts(css(".caption")).filter_map(text => text.cut('.').0.to_int()) == answer
   expect tab.has_text(css(".moral"), if answer.has(hen) { "chicken" } else { "pedicure" })
 }
@@ -223,7 +238,9 @@ test "two tabs show what a plain model of Friday does, move after move" {
   var routines: List<List<Int>> = [[], []]
   for tab in tabs { tab.click("None") }
 
-  for _ in 0..40 {
+  // It makes forty moves, and more if a practice round hasn't been solved by then.
+  for moves_made in 0..100 {
+    if moves_made >= 40 and answers > 1 { break }
     turn = rng.below(2)
     tab = tabs[turn]
     edit routine = routines[turn]
@@ -244,9 +261,11 @@ test "two tabs show what a plain model of Friday does, move after move" {
       model.pay_for(routine)
     } else if answer_and_trim(tab, edit model, edit routine) {
       answers += 1
-      for either in tabs { expect_result(either, model, routine) }
-      for button in ["Start over", "Erase", "None"] { tab.click(button) }
-      model = Model {}
+      score = model.score else Score { tries: model.tried.size, steps: routine.size }
+      for either in tabs { expect_result(either, model, routine, score) }
+      yes = if model.score is none { "Practice" } else { "Erase" }
+      for button in ["Start over", yes, "None"] { tab.click(button) }
+      model = Model { score }
       routine = []
     } else {
       continue
@@ -255,5 +274,5 @@ test "two tabs show what a plain model of Friday does, move after move" {
     expect_hunt(tab, model, routine)
   }
 
-  expect answers > 0
+  expect answers > 1
 }

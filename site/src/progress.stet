@@ -1,51 +1,58 @@
-// A morning's notebook, which is kept in the browser and is the same in every tab.
+// A morning's score and its practice round, which are kept in the browser and are the same in every
+// tab.
 import storage
-import ./attempt { Attempt, Receipt }
+import ./attempt { Receipt }
 import ./library { Number }
 import ./morning { Morning }
+import ./notebook { Notebook }
 import ./routine { Routine }
+import ./save { Quote, Save }
 import ./score
 import ./search { search }
 
 // The number is read once, so a view that has one of these needs it as its key.
 pub helper progress(number: Number, on.outside_change) {
   live saved =
-    storage.slot("llama.morning.{number}", Attempt {}, on.outside_change: on.outside_change())
+    storage.slot("llama.morning.{number}", Save(), on.outside_change: on.outside_change())
 
   pub live story = library.story(number)
-  pub live notebook = @saved.value.restore(@story.morning)
+  pub live round = @saved.value.round(@story.morning)
+  pub live notebook = @saved.value.notebook(@story.morning)
   pub live rival = search(@story.morning)
-  pub live final_score = score.score(@notebook, @rival)
+  pub live final_score = score.score(@saved.value.scored_notebook(@story.morning), @rival)
+  pub live round_score = score.score(@notebook, @rival)
 
   pub fn replay(routine: Routine, quoted: Int) -> Bool {
-    save_replay(@saved, @story.morning, routine, quoted)
+    save_replay(@saved, @story.morning, routine, Quote { round: @round, tries: quoted })
   }
 
   pub fn submit(routine: Routine, quoted: Int) -> Receipt? {
-    save_answer(@saved, @story.morning, routine, quoted)
+    save_answer(@saved, @story.morning, routine, Quote { round: @round, tries: quoted })
   }
 
-  pub fn erase() { erase_save(@saved) }
+  pub fn start_over(agreed: Notebook?) -> Bool { save_start_over(@saved, @story.morning, agreed) }
 }
 
-// These three are outside the helper so that the claims in app.stet can name them. The first two
-// change the newest save, which another tab may have changed since this one heard of it.
+// These three are outside the helper so that the claims in app.stet can name them. They change the
+// newest save, which another tab may have changed since this one heard of it.
 pub fn save_replay(
-  saved: storage.slot<Attempt>,
+  saved: storage.slot<Save>,
   morning: Morning,
   routine: Routine,
-  quoted: Int,
+  quote: Quote,
 ) -> Bool {
-  saved.change(it => it.replay(morning, routine, quoted))
+  saved.change(it => it.replay(morning, routine, quote))
 }
 
 pub fn save_answer(
-  saved: storage.slot<Attempt>,
+  saved: storage.slot<Save>,
   morning: Morning,
   routine: Routine,
-  quoted: Int,
+  quote: Quote,
 ) -> Receipt? {
-  saved.change(it => it.submit(morning, routine, quoted))
+  saved.change(it => it.submit(morning, routine, quote))
 }
 
-pub fn erase_save(saved: storage.slot<Attempt>) { saved.set(Attempt {}) }
+pub fn save_start_over(saved: storage.slot<Save>, morning: Morning, agreed: Notebook?) -> Bool {
+  saved.change(it => it.start_over(morning, agreed))
+}

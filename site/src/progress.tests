@@ -1,5 +1,8 @@
 import test_tabs { css, open_tab, wait }
-import ./driver { detail, headline, keep_only, kept, replay, says_turned_away, tries }
+import ./driver {
+  answer, begin_practice, detail, headline, is_practice, keep_only, kept, practice_monday, replay,
+  says_turned_away, tries,
+}
 
 with test_tabs
 
@@ -41,20 +44,23 @@ test "two tabs share a notebook, even while both are replaying" {
   expect first.is_visible("Why Dolores sat")
 }
 
-test "starting over asks first" {
+test "starting over asks first, whether it begins practice or erases a solved round" {
+  yes = each("Practice", "Erase")
   tab = open_tab("/")
+  if yes == "Erase" { practice_monday(tab) }
   keep_only(tab, [10, 22])
   tab.click("Give as answer")
   tab.click("Start over")
   tab.click("Cancel")
   expect tab.is_visible("Why Dolores sat")
   tab.click("Start over")
-  tab.click("Erase")
-  expect tries(tab) == 0 and kept(tab).size == 30
+  tab.click(yes)
+  expect tries(tab) == 0 and kept(tab).size == 30 and is_practice(tab)
 }
 
 test "nothing but a yes erases a notebook, and no key spends a try behind the question" {
   tab = open_tab("/")
+  practice_monday(tab)
   tab.click("First half")
   replay(tab)
   keep_only(tab, [10, 22])
@@ -73,24 +79,28 @@ test "nothing but a yes erases a notebook, and no key spends a try behind the qu
   expect tab.stored(:local, "llama.morning.1") == before
 }
 
-test "starting over erases that morning's tries and tassels in every tab, and no other morning's" {
+test "starting over erases that morning's round in every tab, and no score or other morning's round" {
   (first, second) = (open_tab("/?morning=5"), open_tab("/"))
-  keep_only(first, [3, 17])
-  first.click("Give as answer")
+  answer(first, [3, 17])
+  begin_practice(first)
+  answer(first, [1])
   first.click("Monday, 0 tassels")
-  keep_only(first, [10, 22])
-  first.click("Give as answer")
-  expect second.is_visible("Monday, 3 tassels")
+  practice_monday(first)
+  answer(first, [10, 22])
+  expect second.is_visible("Why Dolores sat") and is_practice(second)
   first.click("Start over")
   first.click("Erase")
   for tab in [first, second] {
-    expect tries(tab) == 0
-    expect tab.is_visible("Monday, 0 tassels") and tab.is_visible("Friday, 3 tassels")
+    expect tries(tab) == 0 and is_practice(tab)
+    expect tab.is_visible("Monday, 3 tassels")
+    tab.click("Friday, 3 tassels")
+    expect tries(tab) == 1 and is_practice(tab)
   }
 }
 
 test "erasing in one tab takes back what the other was showing of a try" {
   (first, second) = (open_tab("/"), open_tab("/"))
+  practice_monday(first)
   keep_only(second, [10, 12, 22])
   second.click("Give as answer")
   if each(false, true) { second.click("Replay") }

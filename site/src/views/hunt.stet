@@ -20,6 +20,12 @@ pub view Hunt(game: play, number: Number) {
           <a href="?morning={library.after(number)}">"Meet another stray"</a>
         }
       </p>
+      if game.is_practice {
+        <p class="practice">
+          <span class="badge primary">"Practice"</span>
+          " This round earns no tassels, and your score is kept."
+        </p>
+      }
       <Board game={game}/>
       <Controls game={game}/>
     </div>

@@ -20,7 +20,7 @@ h3 { margin: 0; font: 700 1.2rem var(--font-heading); }
 .award ul { display: grid; gap: 8px; margin: 12px 0; padding: 0; list-style: none; }
 .award li { display: flex; align-items: center; gap: 10px; margin: 0; font-weight: 700; }
 .award .missed { color: var(--faint); font-weight: 400; }
-.award p { font-size: 0.85rem; }
+.award p:not(.counted) { font-size: 0.85rem; }
 .badge-art { flex: none; width: 26px; }
 
 @media print {

@@ -11,7 +11,8 @@ import ../score { Effort, Score, Tassel }
 import ./strip { Strip }
 import ./trials { Trail }
 
-pub view Result(game: play, number: Number, answer: Routine, score: Score) {
+// `round` measures the hunt that's just ended, and `score` is what counts. They differ in practice.
+pub view Result(game: play, number: Number, answer: Routine, round: Score, score: Score) {
   // The challenge gives the score and the link, and nothing of the answer.
   action copy_challenge() {
     skip if running
@@ -30,7 +31,11 @@ pub view Result(game: play, number: Number, answer: Routine, score: Score) {
     <header>
       <hgroup>
         <h2 tabindex="-1" autofocus>"Why {game.story.llama} sat"</h2>
-        <p>"Thirty steps came down to {score.player.steps}. {score.headline()}"</p>
+        <p>
+          if game.is_practice { <span class="badge primary">"Practice"</span> " " }
+          "Thirty steps came down to {round.player.steps}. "
+          if game.is_practice { "This round earns no tassels." } else { {score.headline()} }
+        </p>
       </hgroup>
       <div class="actions">
         <button class="ghost" on.click={game.start_over()}>"Start over"</button>
@@ -41,16 +46,27 @@ pub view Result(game: play, number: Number, answer: Routine, score: Score) {
     </header>
     <Strip comic={comic.tell(game.story, answer)} llama={game.story.llama}/>
     <div class="scores">
-      <Award score={score}/>
-      <Side name="You" effort={score.player} notebook={game.notebook}/>
-      <Side name="The search" effort={score.search} notebook={game.rival}/>
+      <Award score={score} is_practice={game.is_practice}/>
+      <Side
+        name={if game.is_practice { "You, in practice" } else { "You" }}
+        effort={round.player}
+        notebook={game.notebook}
+      />
+      <Side name="The search" effort={round.search} notebook={game.rival}/>
     </div>
   </main>
 }
 
-view Award(score: Score) {
+view Award(score: Score, is_practice: Bool) {
   <section class="award">
-    <h3>{score.headline()}</h3>
+    if is_practice {
+      <h3>"The score that counts"</h3>
+      <p class="counted">
+        "{summary(score.player)}, for {score.tassels().with_noun("tassel", "tassels")}"
+      </p>
+    } else {
+      <h3>{score.headline()}</h3>
+    }
     <ul>
       for tassel in Tassel.all {
         is_earned = score.has(tassel)
@@ -73,9 +89,11 @@ view Award(score: Score) {
 view Side(name: Str, effort: Effort, notebook: Notebook) {
   <section class="effort">
     <h3>{name}</h3>
-    <p>
-      "{effort.tries.with_noun("try", "tries")}, to get down to {effort.steps.with_noun("step", "steps")}"
-    </p>
+    <p>{summary(effort)}</p>
     <Trail notebook={notebook}/>
   </section>
+}
+
+fn summary(effort: Effort) -> Text {
+  "{effort.tries.with_noun("try", "tries")}, to get down to {effort.steps.with_noun("step", "steps")}"
 }

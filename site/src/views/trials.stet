@@ -16,13 +16,15 @@ pub view Logbook(game: play) {
   <section class="logbook" aria-labelledby="logbook-title">
     <header>
       <h2 id="logbook-title">"Notebook"</h2>
-      <button
-        class="small ghost"
-        disabled={game.notebook.tries() == 0}
-        on.click={game.start_over()}
-      >
-        "Start over"
-      </button>
+      if game.is_practice {
+        <button
+          class="small ghost"
+          disabled={game.notebook.tries() == 0}
+          on.click={game.start_over()}
+        >
+          "Start over"
+        </button>
+      }
       <button class="small" disabled={game.routine == shortest} on.click={game.run(:shortest)}>
         "Back to the shortest sit"
       </button>

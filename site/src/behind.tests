@@ -1,8 +1,10 @@
 // A tab that's been asleep shows one save, while storage may hold any other.
+import format { Flat }
 import json
 import test_tabs { BrowserTab, css, open_blank_tab }
 import ./attempt { Attempt }
-import ./driver { detail, headline, keep_only, says_turned_away }
+import ./driver { detail, headline, is_practice, keep_only, says_turned_away }
+import ./save { Round, Save }
 
 with test_tabs
 
@@ -32,14 +34,29 @@ fn cards_of(pick: Pick) -> List<Int> {
 
 fn positions_of(pick: Pick) -> List<Int> { cards_of(pick).map(card => card - 1) }
 
-fn save_of(picks: Set<Pick>) -> Attempt {
-  var save = Attempt {}
-  for pick in picks { save.tries.push(positions_of(pick)) }
-  save
+fn attempt_of(picks: Set<Pick>) -> Attempt {
+  var attempt = Attempt {}
+  for pick in picks { attempt.tries.push(positions_of(pick)) }
+  attempt
 }
 
-fn stored(tab: BrowserTab) -> Attempt {
-  json.try_decode<Attempt>(tab.stored(:local, key) else "") else panic("it was saved")
+// Monday, solved in four tries.
+const score = Attempt { tries: [[0], [9, 21], [21], [9]], answer: [9, 21] }
+
+fn save_of(round: Round, attempt: Attempt) -> Save {
+  match round {
+    :scored => Save { scored: Flat(attempt) }
+    :practice => Save { scored: Flat(score), practice: attempt }
+  }
+}
+
+fn stored(tab: BrowserTab) -> Save {
+  json.try_decode<Save>(tab.stored(:local, key) else "") else panic("it was saved")
+}
+
+fn stored_round(tab: BrowserTab, round: Round) -> Attempt {
+  save = stored(tab)
+  if round == :scored { save.scored.value } else { save.practice else panic("it was begun") }
 }
 
 // The number in "up to 4 tries to check", or 0 for "free".
@@ -52,20 +69,22 @@ test "whatever a tab has missed, a move costs no more than its button said, and 
   newest: Set<Pick>,
   chosen: Pick,
   move: Move,
+  round: Round,
 ) {
   set_time_limit(120s)
   tab = open_blank_tab()
-  tab.store(:local, key, json.encode(save_of(shown)))
+  tab.store(:local, key, json.encode(save_of(round, attempt_of(shown))))
   tab.visit("/")
   keep_only(tab, cards_of(chosen))
   (label, cost) = button(move)
   if tab.is_disabled(label) { return }
   quoted = tries_in(tab.texts(css(cost))[0])
 
-  before = save_of(newest)
-  tab.store(:local, key, json.encode(before), is_heard: false)
+  before = attempt_of(newest)
+  tab.store(:local, key, json.encode(save_of(round, before)), is_heard: false)
   tab.click(label)
-  after = stored(tab)
+  after = stored_round(tab, round)
+  expect stored(tab) == save_of(round, after)
   paid = after.tries.size - before.tries.size
   expect after.tries[..before.tries.size] == before.tries
   expect paid <= quoted
@@ -82,4 +101,54 @@ test "whatever a tab has missed, a move costs no more than its button said, and 
 
   // A move is only turned away if a try that it counted on has gone.
   if every pick in shown { newest.has(pick) } { expect after.tries.has(positions_of(chosen)) }
+}
+
+// How far a morning has got.
+type Stage = hunting | solved | practicing | practiced
+
+fn save_at(stage: Stage) -> Save {
+  begun = Attempt { tries: [[0]] }
+  match stage {
+    :hunting => save_of(:scored, begun)
+    :solved => save_of(:scored, score)
+    :practicing => save_of(:practice, begun)
+    :practiced => save_of(:practice, score)
+  }
+}
+
+// Opens a tab at one stage, and moves the save on to another without the tab's hearing of it.
+fn open_behind(shown: Stage, newest: Stage) -> BrowserTab {
+  tab = open_blank_tab()
+  tab.store(:local, key, json.encode(save_at(shown)))
+  tab.visit("/")
+  tab.store(:local, key, json.encode(save_at(newest)), is_heard: false)
+  tab
+}
+
+test "a move is turned away, and says so, unless its round is still being played" {
+  set_time_limit(120s)
+  shown = each(Stage.hunting, :practicing)
+  newest = each(Stage.hunting, :solved, :practicing, :practiced)
+  tab = open_behind(shown, newest)
+  keep_only(tab, [10, 22])
+  tab.click(each("Replay", "Give as answer"))
+  expect says_turned_away(tab) == (newest != shown)
+  expect (stored(tab) == save_at(newest)) == (newest != shown)
+  expect is_practice(tab) == (newest is :practicing | :practiced)
+  if newest != :hunting { expect stored(tab).scored.value == score }
+}
+
+test "Start over in a tab that's behind erases no scored try, and no round that it didn't ask about" {
+  set_time_limit(120s)
+  shown = each(Stage.solved, :practicing, :practiced)
+  newest = each(Stage.hunting, :solved, :practicing, :practiced)
+  tab = open_behind(shown, newest)
+  tab.click("Start over")
+  tab.click(if shown == :solved { "Practice" } else { "Erase" })
+
+  // A round that's been solved since is still the one that was asked about.
+  may_start =
+    newest == :solved or newest == shown or (shown == :practicing and newest == :practiced)
+  expect says_turned_away(tab) == not may_start
+  expect stored(tab) == if may_start { save_of(:practice, Attempt {}) } else { save_at(newest) }
 }

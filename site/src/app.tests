@@ -157,6 +157,15 @@ test "the help says when she doesn't hum" {
   expect tab.has_text(css("dialog"), "She hums when it does, unless another is already complete.")
 }
 
+test "the help tells of practice" {
+  tab = open_tab("/")
+  tab.click("How to play")
+  expect tab.has_text(
+    css("dialog"),
+    "a practice round, which keeps your score and earns no tassels.",
+  )
+}
+
 test "a morning can be played by its shortcuts" {
   tab = open_tab("/")
   tab.press("1")

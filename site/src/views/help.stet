@@ -31,6 +31,10 @@ pub view Help(on.close) {
       </Rule>
     </ul>
     <p>"An automatic search has solved the same morning. Can you do it in fewer tries?"</p>
+    <p>
+      "Your first accepted answer is the morning's score, with every try until then. After that, "
+      "Start over begins a practice round, which keeps your score and earns no tassels."
+    </p>
     <details class="keys">
       <summary>"Keyboard shortcuts"</summary>
       <shortcuts.Sheet commands={keys.commands}/>

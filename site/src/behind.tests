@@ -1,5 +1,4 @@
 // A tab that's been asleep shows one save, while storage may hold any other.
-import format { Flat }
 import json
 import test_tabs { BrowserTab, css, open_blank_tab }
 import ./attempt { Attempt }
@@ -45,8 +44,8 @@ const score = Attempt { tries: [[0], [9, 21], [21], [9]], answer: [9, 21] }
 
 fn save_of(round: Round, attempt: Attempt) -> Save {
   match round {
-    :scored => Save { scored: Flat(attempt) }
-    :practice => Save { scored: Flat(score), practice: attempt }
+    :scored => Save { tries: attempt.tries, answer: attempt.answer }
+    :practice => Save { tries: score.tries, answer: score.answer, practice: attempt }
   }
 }
 
@@ -56,7 +55,7 @@ fn stored(tab: BrowserTab) -> Save {
 
 fn stored_round(tab: BrowserTab, round: Round) -> Attempt {
   save = stored(tab)
-  if round == :scored { save.scored.value } else { save.practice else panic("it was begun") }
+  if round == :scored { save.scored() } else { save.practice else panic("it was begun") }
 }
 
 // The number in "up to 4 tries to check", or 0 for "free".
@@ -135,7 +134,7 @@ test "a move is turned away, and says so, unless its round is still being played
   expect says_turned_away(tab) == (newest != shown)
   expect (stored(tab) == save_at(newest)) == (newest != shown)
   expect is_practice(tab) == (newest is :practicing | :practiced)
-  if newest != :hunting { expect stored(tab).scored.value == score }
+  if newest != :hunting { expect stored(tab).scored() == score }
 }
 
 test "Start over in a tab that's behind erases no scored try, and no round that it didn't ask about" {

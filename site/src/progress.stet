@@ -13,7 +13,7 @@ import ./search { search }
 // The number is read once, so a view that has one of these needs it as its key.
 pub helper progress(number: Number, on.outside_change) {
   live saved =
-    storage.slot("llama.morning.{number}", Save(), on.outside_change: on.outside_change())
+    storage.slot("llama.morning.{number}", Save {}, on.outside_change: on.outside_change())
 
   pub live story = library.story(number)
   pub live round = @saved.value.round(@story.morning)

@@ -1,13 +1,12 @@
 // All that's saved of a morning: the hunt that's scored, and once that's solved, a practice round.
-import format { Flat }
 import json { Json }
 import ./attempt { Attempt, Receipt, replayed, submitted }
 import ./morning { Morning }
 import ./notebook { Notebook }
 import ./routine { Routine }
 
-// The scored hunt is written inline, as it was before there was practice.
-pub data Save { scored: Flat<Attempt>, practice: Attempt? = none }
+// The scored hunt's fields are at the top, where they were before there was practice.
+pub data Save { tries: List<List<Int>> = [], answer: List<Int>? = none, practice: Attempt? = none }
 pub Save is Json
 
 pub type Round = scored | practice
@@ -15,10 +14,10 @@ pub type Round = scored | practice
 // What a button offered: a move in this round, for no more than this many tries.
 pub data Quote { round: Round, tries: Int }
 
-pub fn Save.new() -> Save { Save { scored: Flat(Attempt {}) } }
+pub fn Save.scored(self) -> Attempt { Attempt { tries: @tries, answer: @answer } }
 
 // The notebook whose score counts.
-pub fn Save.scored_notebook(self, morning: Morning) -> Notebook { @scored.value.restore(morning) }
+pub fn Save.scored_notebook(self, morning: Morning) -> Notebook { @scored().restore(morning) }
 
 // Only an edited save has practice beside an unsolved morning, and that practice is ignored.
 pub fn Save.round(self, morning: Morning) -> Round {
@@ -38,12 +37,12 @@ pub fn Save.notebook(self, morning: Morning) -> Notebook {
 fn Save.is_solved(self, morning: Morning) -> Bool { @scored_notebook(morning).answer is not none }
 
 fn Save.attempt(self, morning: Morning) -> Attempt {
-  if @round(morning) == :practice and @practice is some(round) { round } else { @scored.value }
+  if @round(morning) == :practice and @practice is some(round) { round } else { @scored() }
 }
 
 fn Save.put(edit self, round: Round, attempt: Attempt) {
   match round {
-    :scored => self = Save { scored: Flat(attempt) }
+    :scored => self = Save { tries: attempt.tries, answer: attempt.answer, practice: none }
     :practice => @practice = attempt
   }
 }
@@ -52,7 +51,7 @@ fn Save.put(edit self, round: Round, attempt: Attempt) {
 // it's solved, its tries and its answer are final.
 spec fn keeps_score(before: Save, after: Save, morning: Morning) -> Bool {
   if before.scored_notebook(morning).answer is not none {
-    after.scored == before.scored
+    after.scored() == before.scored()
   } else {
     after.notebook(morning) == after.scored_notebook(morning)
       and before.scored_notebook(morning).trials.is_prefix_of(after.scored_notebook(morning).trials)
@@ -113,10 +112,9 @@ pub fn Save.start_over(edit self, morning: Morning, agreed: Notebook?) -> Bool {
   spec erases_tries = (old self).round(morning) == :practice and before.tries() > 0
   spec is_agreed = agreed is some(shown) and shown.trials.is_prefix_of(before.trials)
   claim result == ((old self).is_solved(morning) and (is_agreed or not erases_tries))
-  claim if result {
-    @round(morning) == :practice and @notebook(morning) == Notebook(morning)
-  } else {
-    self == old self
+  claim if result { @round(morning) == :practice } else { self == old self }
+  claim if @notebook(morning) returns fresh {
+    if result { fresh == Notebook(morning) }
   }
 
   claim keeps_score(old self, self, morning)

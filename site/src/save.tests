@@ -38,7 +38,7 @@ test "an unsolved morning can't be started over" {
 }
 
 test "a move that was meant for the other round is turned away" {
-  var practice = practicing([]), scored = Save()
+  var practice = practicing([]), scored = Save {}
   expect not practice.replay(monday, hat, Quote { round: :scored, tries: 9 })
   expect practice.submit(monday, hat_and_photo, Quote { round: :scored, tries: 9 }) is none
   expect not scored.replay(monday, hat, Quote { round: :practice, tries: 9 })

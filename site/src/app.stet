@@ -13,8 +13,21 @@ import ./views/result { Result }
 
 const config = site.Config { base: "./" }
 
-// A morning is only started over after a yes, and nothing goes around that to write a save.
-claim before progress.save_start_over(_, _, _) { dialog.confirm returned true }
+// A morning is only started over after a yes to the question that says what that will do, and
+// nothing goes around that to write a save.
+claim before progress.save_start_over(_, _, erased) {
+  if erased is none {
+    dialog.confirm(
+      title: "Start over, for practice?",
+      detail: "Your score is kept, and practice earns no tassels. Her grudges stay the same.",
+    ) returned true
+  } else {
+    dialog.confirm(
+      title: "Start this round over?",
+      detail: "This round's tries will be erased, and nothing else. Your score is kept.",
+    ) returned true
+  }
+}
 
 claim never uses Storage.set except [
   progress.save_replay,

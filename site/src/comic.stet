@@ -24,17 +24,17 @@ pub fn tell(story: Story, answer: Routine) -> Comic {
   claim result.ending.done == performed and result.ending.pose == :sitting
 
   // She complains of just the steps that complete one of her grudges, and the moral is its own.
-  claim any grudge in story.morning.grudges {
-    story.morals.get(grudge) == result.moral and blames(result.panels, grudge, performed)
-  }
+  claim story.morning.blamed(answer) is some(grudge)
+    and story.morning.grudges.has(grudge)
+    and story.morals.get(grudge) == result.moral
+    and blames(result.panels, grudge, performed)
 
   claim every panel in result.panels {
     if panel.is_slight { panel.thought == gripe(panel.step) } else { shrugs.has(panel.thought) }
   }
 
   steps = answer.steps(story.morning.schedule)
-  grudge = story.morning.grudges.first_where(held => temper.is_offended(held, steps))
-    else panic("she sits after any answer")
+  grudge = story.morning.blamed(answer) else panic("she sits after any answer")
   slights = temper.slights(grudge, steps)
 
   var panels = List<Panel>()

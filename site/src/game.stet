@@ -22,7 +22,7 @@ pub helper play(number: Number) {
   pub live round_score = @saved.round_score
   pub live is_practice = @saved.round == :practice
 
-  pub var routine: Routine = @saved.notebook.shortest_sit()
+  pub var routine: Routine = @saved.notebook.shortest_sit() else Routine.whole()
   var showing: Showing? = none
   pub var refusal: Refusal? = none  // Why the chosen routine was turned down as an answer.
   var was_turned_away = false  // Whether the last move came too late for a change in another tab.
@@ -83,7 +83,7 @@ pub helper play(number: Number) {
       :nothing => choose(Routine.empty())
       :first_half => if @can_halve { choose(first) }
       :second_half => if @can_halve { choose(second) }
-      :shortest => choose(@notebook.shortest_sit())
+      :shortest => if @notebook.shortest_sit() is some(shortest) { choose(shortest) }
     }
   }
 
@@ -105,7 +105,7 @@ pub helper play(number: Number) {
     @refusal = match receipt.verdict {
       :spare(at) => Refusal { spare: at, cost: receipt.cost }
       :stands => Refusal { spare: none, cost: receipt.cost }
-      :accepted | :impossible => none
+      :accepted | :impossible | :old_news => none
     }
   }
 

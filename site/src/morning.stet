@@ -25,6 +25,17 @@ pub fn Morning.sits(self, routine: Routine) -> Bool {
   temper.sits(@grudges, routine.steps(@schedule))
 }
 
+// The grudge that a comic of this routine blames. If it completes several, that's her first.
+pub fn Morning.blamed(self, routine: Routine) -> Grudge? {
+  claim (result is none) == not @sits(routine)
+  claim if result is some(grudge) {
+    @grudges.has(grudge) and temper.completes(grudge, routine.steps(@schedule))
+  }
+
+  steps = routine.steps(@schedule)
+  @grudges.first_where(grudge => temper.is_offended(grudge, steps))
+}
+
 // An answer counts only if she sits, and removing any one removable step makes her stand.
 pub spec fn is_answer(morning: Morning, routine: Routine) -> Bool {
   morning.allows(routine) and morning.sits(routine) and every at in 0..step_count {

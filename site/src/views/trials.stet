@@ -25,7 +25,11 @@ pub view Logbook(game: play) {
           "Start over"
         </button>
       }
-      <button class="small" disabled={game.routine == shortest} on.click={game.run(:shortest)}>
+      <button
+        class="small"
+        disabled={shortest is none or shortest == game.routine}
+        on.click={game.run(:shortest)}
+      >
         "Back to the shortest sit"
       </button>
     </header>

@@ -1,3 +1,4 @@
+import ./helpers { occurrences }
 import ./library
 import ./needs
 import ./notebook { Notebook }
@@ -23,18 +24,6 @@ test "a panel that isn't a slight is needed by a later one" (number: library.Num
   for i, panel in panels {
     expect panel.is_slight or panels[i + 1..].any(later => need(later.step) == panel.step)
   }
-}
-
-// Every way to pick the grudge's steps from a schedule, in order, from this position on.
-fn occurrences(schedule: [Step], grudge: [Step], from: Int) -> List<List<Int>> {
-  first = grudge.first() else return [[]]
-  var found = List<List<Int>>()
-  for at in from..schedule.size {
-    if schedule[at] != first { continue }
-    for rest in occurrences(schedule, grudge[1..], at + 1) { found.push([at] + rest) }
-  }
-
-  found
 }
 
 // The search finds only one answer, and a player may find any.

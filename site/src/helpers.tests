@@ -13,3 +13,15 @@ pub fn schedule_of(first: [Step]) -> Schedule {
 pub fn morning_of(first: [Step], grudges: [Grudge]) -> Morning {
   Morning.of(schedule_of(first), grudges) else panic("she should sit after the whole morning")
 }
+
+// Every way to pick the grudge's steps from a schedule, in order, from this position on.
+pub fn occurrences(schedule: [Step], grudge: [Step], from: Int) -> List<List<Int>> {
+  first = grudge.first() else return [[]]
+  var found = List<List<Int>>()
+  for at in from..schedule.size {
+    if schedule[at] != first { continue }
+    for rest in occurrences(schedule, grudge[1..], at + 1) { found.push([at] + rest) }
+  }
+
+  found
+}

@@ -1,7 +1,7 @@
 import codec
 import sha256 { sha256 }
 import ./routine { Routine }
-import ./search { search }
+import ./search { search, search_again }
 
 expect [story(1).title, story(5).title, story(6).title] == ["Monday", "Friday", "Stray 6"]
 expect [after(1), after(5), after(998), after(999)] == [2, 6, 999, 6]
@@ -57,6 +57,21 @@ test "no morning changes, and nor does the search's score on it" {
   expect fingerprints(400, 599) == ("cbde729fcc2e", "72851a72baaf")
   expect fingerprints(600, 799) == ("aacab88fd091", "aa4691bb1a04")
   expect fingerprints(800, 999) == ("4e3c76c96035", "5854947f9ec2")
+}
+
+// A rosette's color is worked out again from these, so a change would alter one that's been earned.
+test "the second search's score doesn't change, on any morning" {
+  set_time_limit(120s)
+  var lines = List<Text>()
+  for number in 1..=last_number {
+    morning = story(number).morning
+    for known in morning.grudges {
+      lines.push("{number}: {search_again(morning, known)?.tries() else 0}")
+    }
+  }
+
+  expect lines[4..6] == ["5: 18", "5: 29"]
+  expect fingerprint(lines) == "785f9dfb45d6"
 }
 
 test "every grudge is two or three different steps, and neither a treat nor the goat" {

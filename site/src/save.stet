@@ -1,6 +1,6 @@
 // All that's saved of a morning: the hunt that's scored, and once that's solved, a practice round.
 import json { Json }
-import ./attempt { Attempt, Receipt, replayed, submitted }
+import ./attempt { Attempt, Receipt, replayed, submitted, takes_answer, takes_replay }
 import ./morning { Morning }
 import ./notebook { Notebook }
 import ./routine { Routine }
@@ -17,7 +17,9 @@ pub data Quote { round: Round, tries: Int }
 pub fn Save.scored(self) -> Attempt { Attempt { tries: @tries, answer: @answer } }
 
 // The notebook whose score counts.
-pub fn Save.scored_notebook(self, morning: Morning) -> Notebook { @scored().restore(morning) }
+pub fn Save.scored_notebook(self, morning: Morning) -> Notebook {
+  @scored().restore(Notebook(morning))
+}
 
 // Only an edited save has practice beside an unsolved morning, and that practice is ignored.
 pub fn Save.round(self, morning: Morning) -> Round {
@@ -31,7 +33,7 @@ pub fn Save.notebook(self, morning: Morning) -> Notebook {
   claim result.morning == morning
   claim if @round(morning) == :scored { result == @scored_notebook(morning) }
 
-  @attempt(morning).restore(morning)
+  @attempt(morning).restore(Notebook(morning))
 }
 
 fn Save.is_solved(self, morning: Morning) -> Bool { @scored_notebook(morning).answer is not none }
@@ -65,9 +67,7 @@ spec fn keeps_score(before: Save, after: Save, morning: Morning) -> Bool {
 pub fn Save.replay(edit self, morning: Morning, routine: Routine, quote: Quote) -> Bool {
   spec before = (old self).notebook(morning)
   claim result
-    == (quote.round == (old self).round(morning)
-      and before.answer is none
-      and before.cost_to_replay(routine) <= quote.tries)
+    == (quote.round == (old self).round(morning) and takes_replay(before, routine, quote.tries))
   claim if result { @notebook(morning) == replayed(before, routine) } else { self == old self }
   claim @round(morning) == (old self).round(morning)
   claim keeps_score(old self, self, morning)
@@ -75,7 +75,7 @@ pub fn Save.replay(edit self, morning: Morning, routine: Routine, quote: Quote) 
 
   if quote.round != @round(morning) { return false }
   var attempt = @attempt(morning)
-  if not attempt.replay(morning, routine, quote.tries) { return false }
+  if not attempt.replay(Notebook(morning), routine, quote.tries) { return false }
   @put(quote.round, attempt)
   true
 }
@@ -84,9 +84,7 @@ pub fn Save.replay(edit self, morning: Morning, routine: Routine, quote: Quote) 
 pub fn Save.submit(edit self, morning: Morning, routine: Routine, quote: Quote) -> Receipt? {
   spec before = (old self).notebook(morning)
   claim (result is not none)
-    == (quote.round == (old self).round(morning)
-      and before.answer is none
-      and before.cost_to_submit(routine) <= quote.tries)
+    == (quote.round == (old self).round(morning) and takes_answer(before, routine, quote.tries))
   claim if result is some(receipt) {
     (@notebook(morning), receipt.verdict) == submitted(before, routine)
       and receipt.cost == @notebook(morning).tries() - before.tries()
@@ -100,7 +98,7 @@ pub fn Save.submit(edit self, morning: Morning, routine: Routine, quote: Quote) 
 
   if quote.round != @round(morning) { return none }
   var attempt = @attempt(morning)
-  receipt = try attempt.submit(morning, routine, quote.tries)
+  receipt = try attempt.submit(Notebook(morning), routine, quote.tries)
   @put(quote.round, attempt)
   receipt
 }

@@ -15,11 +15,16 @@ const config = site.Config { base: "./" }
 
 // A morning is only started over after a yes to the question that says what that will do, and
 // nothing goes around that to write a save.
-claim before progress.save_start_over(_, _, erased) {
-  if erased is none {
+claim before progress.save_start_over(_, _, agreed) {
+  if agreed is :practice {
     dialog.confirm(
       title: "Start over, for practice?",
       detail: "Your score is kept, and practice earns no tassels. Her grudges stay the same.",
+    ) returned true
+  } else if agreed is :give_up {
+    dialog.confirm(
+      title: "Give up the second hunt, and start over?",
+      detail: "It will be given up for good. Your score is kept, and practice earns no tassels or rosette.",
     ) returned true
   } else {
     dialog.confirm(

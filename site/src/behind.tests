@@ -45,6 +45,7 @@ const score = Attempt { tries: [[0], [9, 21], [21], [9]], answer: [9, 21] }
 fn save_of(round: Round, attempt: Attempt) -> Save {
   match round {
     :scored => Save { tries: attempt.tries, answer: attempt.answer }
+    :second => panic("Monday has no other grudge")
     :practice => Save { tries: score.tries, answer: score.answer, practice: attempt }
   }
 }
@@ -68,9 +69,10 @@ test "whatever a tab has missed, a move costs no more than its button said, and 
   newest: Set<Pick>,
   chosen: Pick,
   move: Move,
-  round: Round,
+  is_scored: Bool,
 ) {
   set_time_limit(120s)
+  round = if is_scored { Round.scored } else { :practice }
   tab = open_blank_tab()
   tab.store(:local, key, json.encode(save_of(round, attempt_of(shown))))
   tab.visit("/")

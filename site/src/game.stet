@@ -8,6 +8,7 @@ import ./notebook { Notebook }
 import ./progress { progress }
 import ./report { Refusal }
 import ./routine { Routine }
+import ./save { Consent }
 import ./staging
 
 // A replay that's being acted out. Its try is paid for before it starts, so the page goes on
@@ -21,6 +22,7 @@ pub helper play(number: Number) {
   pub live final_score = @saved.final_score  // The score that counts, even in practice.
   pub live round_score = @saved.round_score
   pub live is_practice = @saved.round == :practice
+  pub live is_second_open = @saved.is_second_open
 
   pub var routine: Routine = @saved.notebook.shortest_sit() else Routine.whole()
   var showing: Showing? = none
@@ -113,15 +115,27 @@ pub helper play(number: Number) {
     skip if running
 
     // The round is noted before the question, since another tab could replace it meanwhile.
-    erased: Notebook? = if @is_practice { @saved.notebook } else { none }
-    is_agreed = if erased is none {
-      await dialog.confirm(
+    asked: Consent = if @is_practice {
+      :erase(@saved.notebook)
+    } else if @is_second_open {
+      :give_up
+    } else {
+      :practice
+    }
+
+    is_agreed = match asked {
+      :practice => await dialog.confirm(
         "Start over, for practice?",
         detail: "Your score is kept, and practice earns no tassels. Her grudges stay the same.",
         accept: "Practice",
       )
-    } else {
-      await dialog.confirm(
+      :give_up => await dialog.confirm(
+        "Give up the second hunt, and start over?",
+        detail: "It will be given up for good. Your score is kept, and practice earns no tassels or rosette.",
+        accept: "Practice",
+        is_destructive: true,
+      )
+      :erase(_) => await dialog.confirm(
         "Start this round over?",
         detail: "This round's tries will be erased, and nothing else. Your score is kept.",
         accept: "Erase",
@@ -130,7 +144,7 @@ pub helper play(number: Number) {
     }
 
     if not is_agreed { return }
-    @was_turned_away = not @saved.start_over(erased)
+    @was_turned_away = not @saved.start_over(asked)
     if not @was_turned_away { choose(Routine.whole()) }
   }
 

@@ -4,9 +4,8 @@ import storage
 import ./attempt { Receipt }
 import ./library { Number }
 import ./morning { Morning }
-import ./notebook { Notebook }
 import ./routine { Routine }
-import ./save { Quote, Save }
+import ./save { Consent, Quote, Save }
 import ./score
 import ./search { search }
 
@@ -21,6 +20,7 @@ pub helper progress(number: Number, on.outside_change) {
   pub live rival = search(@story.morning)
   pub live final_score = score.score(@saved.value.scored_notebook(@story.morning), @rival)
   pub live round_score = score.score(@notebook, @rival)
+  pub live is_second_open = @saved.value.is_second_open(@story.morning)
 
   pub fn replay(routine: Routine, quoted: Int) -> Bool {
     save_replay(@saved, @story.morning, routine, Quote { round: @round, tries: quoted })
@@ -30,7 +30,7 @@ pub helper progress(number: Number, on.outside_change) {
     save_answer(@saved, @story.morning, routine, Quote { round: @round, tries: quoted })
   }
 
-  pub fn start_over(agreed: Notebook?) -> Bool { save_start_over(@saved, @story.morning, agreed) }
+  pub fn start_over(agreed: Consent) -> Bool { save_start_over(@saved, @story.morning, agreed) }
 }
 
 // These three are outside the helper so that the claims in app.stet can name them. They change the
@@ -53,6 +53,6 @@ pub fn save_answer(
   saved.change(it => it.submit(morning, routine, quote))
 }
 
-pub fn save_start_over(saved: storage.slot<Save>, morning: Morning, agreed: Notebook?) -> Bool {
+pub fn save_start_over(saved: storage.slot<Save>, morning: Morning, agreed: Consent) -> Bool {
   saved.change(it => it.start_over(morning, agreed))
 }

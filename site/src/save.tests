@@ -11,7 +11,7 @@ fn load(text: Str) -> Save { json.try_decode<Save>(text) else panic("it's a save
 
 fn practicing(routines: [Routine]) -> Save {
   var save = load(solved_text)
-  expect save.start_over(monday, none)
+  expect save.start_over(monday, :practice)
   for routine in routines {
     expect save.replay(monday, routine, Quote { round: :practice, tries: 1 })
   }
@@ -33,7 +33,10 @@ test "practice is saved beside the score" {
 
 test "an unsolved morning can't be started over" {
   var save = load(`{"tries":[[9]]}`)
-  expect not save.start_over(monday, each(none, some(save.notebook(monday))))
+  expect not save.start_over(
+    monday,
+    each(Consent.practice, :give_up, :erase(save.notebook(monday))),
+  )
   expect save.notebook(monday).tries() == 1
 }
 
@@ -47,15 +50,65 @@ test "a move that was meant for the other round is turned away" {
 
 test "starting over only erases the round that was agreed to" {
   shown = practicing([hat]).notebook(monday)
-  expect practicing([hat]).start_over(monday, shown)
-  expect practicing([hat, photo]).start_over(monday, shown)
-  expect practicing([]).start_over(monday, none)
-  expect not practicing([photo, hat]).start_over(monday, shown)
-  expect not practicing([hat]).start_over(monday, none)
+  expect practicing([hat]).start_over(monday, :erase(shown))
+  expect practicing([hat, photo]).start_over(monday, :erase(shown))
+  expect practicing([]).start_over(monday, :practice)
+  expect not practicing([photo, hat]).start_over(monday, :erase(shown))
+  expect not practicing([hat]).start_over(monday, :practice)
 }
 
 test "practice that's written into an unsolved save hides no try from the score" {
   var save = load(`{"tries":[[0]],"answer":[0],"practice":{"tries":[[9,21],[21],[9]]}}`)
   expect save.submit(monday, hat_and_photo, Quote { round: :scored, tries: 3 })?.cost == 3
   expect save.round(monday) == :scored and save.scored_notebook(monday).tries() == 4
+}
+
+const friday = library.story(5).morning
+const tassels_and_hen = Routine.keeping([8, 10, 12, 20, 24])
+const in_second = Quote { round: :second, tries: 9 }
+
+const friday_text = `{"tries":[[2,16],[16],[2]],"answer":[2,16]}`
+
+fn hunting_again() -> Save {
+  var save = load(friday_text)
+  expect save.take_offer(friday) and save.replay(friday, Routine.keeping([0]), in_second)
+  save
+}
+
+test "a second hunt is saved beside the score" {
+  expect json.encode(hunting_again())
+    == `{"tries":[[2,16],[16],[2]],"answer":[2,16],"second":{"tries":[[0]]}}`
+}
+
+test "a second hunt is only open on a solved morning with another grudge, and no practice" {
+  expect load(friday_text).is_second_open(friday) and load(friday_text).round(friday) == :scored
+  (text, morning) = each(
+    (`{"tries":[[2,16]],"second":{}}`, friday),
+    (`{"answer":[2,16],"practice":{}}`, friday),
+    (`{"answer":[9,21],"second":{}}`, monday),
+  )
+  var save = load(text)
+  expect not save.is_second_open(morning) and not save.take_offer(morning)
+  expect save.round(morning) != :second and not save.replay(morning, hat, in_second)
+}
+
+test "taking the offer again keeps its tries, and a win is final" {
+  var save = hunting_again()
+  expect save.take_offer(friday)
+  expect save.submit(friday, tassels_and_hen, in_second)?.verdict == :accepted
+  expect not save.take_offer(friday) and not save.replay(friday, hat, in_second)
+  expect save.start_over(friday, each(Consent.practice, :give_up))
+  won = save.second_score(friday) else panic("it's won")
+  expect won.player.tries == 4 and won.search.tries == 29
+  expect save.scored() == load(friday_text).scored()
+}
+
+test "an open second hunt is only given up by a yes to that, and practice can't win it" {
+  var save = each(load(friday_text), hunting_again())
+  expect not save.start_over(friday, :practice)
+  expect not save.start_over(friday, :erase(save.notebook(friday)))
+  expect save.start_over(friday, :give_up) and not save.take_offer(friday)
+  expect save.submit(friday, tassels_and_hen, in_second) is none
+  expect save.submit(friday, tassels_and_hen, Quote { round: :practice, tries: 3 })?.cost == 3
+  expect save.second_score(friday) is none
 }

@@ -10,6 +10,12 @@ pub table Tassel | label: Str {
   quick          | "In fewer tries than the search"
 }
 
+// The prize for a second hunt.
+pub table Rosette | label: Str {
+  plain           | "rosette"
+  gold            | "gold rosette"
+}
+
 // There's no score until both have an answer.
 pub fn score(player: Notebook, search: Notebook) -> Score? {
   claim (result is none) == (player.answer is none or search.answer is none)
@@ -39,6 +45,12 @@ pub fn Score.has(self, tassel: Tassel) -> Bool {
 }
 
 pub fn Score.tassels(self) -> Int { Tassel.all.count(tassel => @has(tassel)) }
+
+pub fn Score.rosette(self) -> Rosette {
+  claim (result == :gold) == (@player.tries < @search.tries)
+
+  if @has(:quick) { :gold } else { :plain }
+}
 
 pub fn Score.headline(self) -> Text {
   lead = @search.tries - @player.tries

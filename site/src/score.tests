@@ -12,3 +12,5 @@ test "a tie in steps earns a tassel, and a tie in tries doesn't" {
 expect against_twenty(19, 3).headline() == "You beat the search by 1 try."
 expect against_twenty(20, 3).headline() == "You tied with the search."
 expect against_twenty(25, 3).headline() == "The search beat you by 5 tries."
+
+expect against_twenty(19, 4).rosette() == :gold and against_twenty(20, 2).rosette() == :plain

@@ -37,11 +37,7 @@ pub fn already_seen(notebook: Notebook, routine: Routine) -> List<Event> {
     result.is_empty()
   }
 
-  if notebook.known(routine) is some(:sits | :stands) {
-    events(notebook.morning, routine)
-  } else {
-    []
-  }
+  if notebook.entry(routine) is not none { events(notebook.morning, routine) } else { [] }
 }
 
 spec fn true_reaction(morning: Morning, steps: [Step], at: Int) -> Reaction {

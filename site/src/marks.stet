@@ -12,11 +12,11 @@ pub fn at(notebook: Notebook, routine: Routine, seen: [Event], position: Positio
   claim (result == :stranded)
     == (routine.kept[position] and not needs.is_supported(morning.schedule, routine, position))
 
-  // What a tag says is true, and has been seen.
+  // What a tag says is true, and has been seen or follows from the known grudge.
   claim if result is :matters | :spare {
     routine.kept[position]
       and notebook.has_seen(routine)
-      and notebook.has_seen(shorter)
+      and (notebook.has_seen(shorter) or notebook.is_old_news(shorter))
       and morning.sits(routine)
       and morning.sits(shorter) == (result == :spare)
   }
@@ -34,12 +34,12 @@ pub fn at(notebook: Notebook, routine: Routine, seen: [Event], position: Positio
   reaction = seen.first_where(event => event.position == position)?.reaction
   if reaction == :hummed { return :hummed }
   if reaction == :stolen { return :stolen }
-  if notebook.known(routine) != :sits { return :unmarked }
-  match notebook.known(routine.without(position)) {
-    some(:stands) => :matters
-    some(:sits) => :spare
-    else => :unmarked
-  }
+  if notebook.entry(routine)?.does_sit != true { return :unmarked }
+  cut = routine.without(position)
+  if notebook.entry(cut) is some(trial) { return if trial.does_sit { :spare } else { :matters } }
+
+  // Nearly every step of old news could go, which says nothing about her other grudge.
+  if notebook.is_old_news(cut) and not notebook.is_old_news(routine) { :spare } else { :unmarked }
 }
 
 pub fn text(mark: Mark, schedule: Schedule, position: Position) -> Text {

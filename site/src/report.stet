@@ -4,7 +4,7 @@ import ./notebook { Notebook }
 import ./routine { Position, Routine, Schedule }
 import ./story { Story }
 
-pub type Tone = neutral | sat | stood | refused
+pub type Tone = neutral | sat | stood | refused | old_news
 
 pub data Report { tone: Tone, headline: Text, detail: Text }
 
@@ -15,6 +15,8 @@ pub fn of_routine(story: Story, notebook: Notebook, routine: Routine) -> Report 
   claim result.tone
     == if not notebook.morning.allows(routine) {
       Tone.refused
+    } else if notebook.is_old_news(routine) {
+      :old_news
     } else if routine == Routine.empty() or not notebook.has_seen(routine) {
       :neutral
     } else if notebook.morning.sits(routine) {
@@ -22,6 +24,15 @@ pub fn of_routine(story: Story, notebook: Notebook, routine: Routine) -> Report 
     } else {
       :stood
     }
+
+  if notebook.old_news(routine) is some(slights) {
+    names = slights.map(at => step_name(story.morning.schedule, at)).join(", then ")
+    return Report {
+      tone: :old_news,
+      headline: "That's old news, so it costs no try.",
+      detail: "You know that she sits after {names}.",
+    }
+  }
 
   steps = routine.size().with_noun("step", "steps")
   if routine == Routine.whole() {

@@ -8,8 +8,9 @@ import ./routine { Position, Routine }
 import ./staging
 import ./story { Story }
 
-// Two llamas have had the same morning and the same trials, but may hold quite different grudges.
-// Nothing that's shown of a routine tells them apart, until it's been paid for.
+// Two llamas have had the same morning and the same trials, but may hold quite different grudges,
+// apart from any that's known. Nothing that's shown of a routine tells them apart, until it's been
+// paid for.
 pub proof fn grudges_stay_hidden(
   story: Story,
   notebook: Notebook,
@@ -21,9 +22,11 @@ pub proof fn grudges_stay_hidden(
   require notebook.morning == story.morning and other.morning == other_story.morning
   require other_story.llama == story.llama and other_story.coat == story.coat
   require other.morning.schedule == notebook.morning.schedule and other.trials == notebook.trials
+  require other.known_grudge == notebook.known_grudge and other.earlier == notebook.earlier
 
   // The buttons, the words and the pose.
   claim notebook.known(routine) == other.known(routine)
+  claim notebook.may_watch(routine) == other.may_watch(routine)
   claim notebook.cost_to_submit(routine) == other.cost_to_submit(routine)
   claim report.of_routine(story, notebook, routine)
     == report.of_routine(other_story, other, routine)
@@ -51,7 +54,7 @@ pub proof fn the_ending_shows_once_it_is_paid_for(
   claim if not story.morning.allows(routine) {
     pose == :standing and mark is :unmarked | :stranded
   } else if not notebook.has_seen(routine) {
-    pose == :standing and mark == :unmarked
+    (pose == if notebook.is_old_news(routine) { :sitting } else { :standing }) and mark == :unmarked
   } else if story.morning.sits(routine) {
     pose == :sitting
   } else {

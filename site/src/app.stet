@@ -37,6 +37,7 @@ claim before progress.save_start_over(_, _, agreed) {
 claim never uses Storage.set except [
   progress.save_replay,
   progress.save_answer,
+  progress.save_offer,
   progress.save_start_over,
   masthead.save_last_stray,
 ]
@@ -59,15 +60,16 @@ view Morning(number: Number) {
   >
     <title>"{@game.story.title} · Why the Llama Sat"</title>
     <Masthead current={number} current_score={@game.final_score}/>
-    if @game.notebook.answer is some(answer)
-        and @game.round_score is some(round)
+    if not @game.is_hunting
+        and @game.told.answer is some(answer)
+        and @game.told_score is some(round)
         and @game.final_score is some(score) {
       <Result game={@game} number={number} answer={answer} round={round} score={score}/>
     } else {
       <Hunt game={@game} number={number}/>
     }
     <dialog.ConfirmDialog/>
-    <toasts.ToastList class.over-hunt={@game.notebook.answer is none}/>
+    <toasts.ToastList class.over-hunt={@game.is_hunting}/>
   </div>
 }
 

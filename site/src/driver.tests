@@ -1,5 +1,5 @@
 // Ways for a page test to play, and to read the page back. Steps are numbered as on the cards.
-import test_tabs { BrowserTab, css, role, wait }
+import test_tabs { BrowserTab, css, open_blank_tab, role, wait }
 
 pub fn card(number: Int) -> Text { css(".cards li:nth-child({number}) button") }
 
@@ -52,3 +52,22 @@ pub fn practice_monday(tab: BrowserTab) {
 }
 
 pub fn is_practice(tab: BrowserTab) -> Bool { tab.texts(css("main .badge")) == ["Practice"] }
+
+pub fn is_second_hunt(tab: BrowserTab) -> Bool { tab.texts(css("main .badge")) == ["Second hunt"] }
+
+pub const offer = "Find her other grudge"
+
+pub fn challenge(tab: BrowserTab) -> Text {
+  tab.click("Copy a challenge")
+  tab.copied() else ""
+}
+
+// The question's title and its detail.
+pub fn question(tab: BrowserTab) -> List<Text> { tab.texts(css("dialog h2, dialog p")) }
+
+pub fn open_friday_saved_as(text: Str) -> BrowserTab {
+  tab = open_blank_tab()
+  tab.store(:local, "llama.morning.5", text)
+  tab.visit("/?morning=5")
+  tab
+}

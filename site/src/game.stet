@@ -20,14 +20,21 @@ pub helper play(number: Number) {
   pub live story = @saved.story
   pub live rival = @saved.rival
   pub live final_score = @saved.final_score  // The score that counts, even in practice.
-  pub live round_score = @saved.round_score
+  pub live told = @saved.told
+  pub live told_score = @saved.told_score
+  pub live second_rival = @saved.second_rival
   pub live is_practice = @saved.round == :practice
+  pub live is_second = @saved.round == :second
   pub live is_second_open = @saved.is_second_open
 
   pub var routine: Routine = @saved.notebook.shortest_sit() else Routine.whole()
   var showing: Showing? = none
   pub var refusal: Refusal? = none  // Why the chosen routine was turned down as an answer.
   var was_turned_away = false  // Whether the last move came too late for a change in another tab.
+  var is_looking_back = false  // Whether this tab has left the second hunt for the first result.
+
+  pub live is_hunting = @notebook.answer is none and not (@is_second and @is_looking_back)
+  pub live tries_to_beat = if @is_second and @second_rival is some(second) { second.tries() } else { @rival.tries() }
 
   pub live is_replaying = @showing is not none
   pub live notebook = @showing?.before else @saved.notebook
@@ -35,8 +42,8 @@ pub helper play(number: Number) {
   pub live replay_cost = @notebook.cost_to_replay(@routine)
   pub live answer_cost = @notebook.cost_to_submit(@routine)
   pub live can_halve = @routine.size() >= 2
-  pub live can_replay = @routine != Routine.empty() and @outcome != :impossible
-  pub live can_answer = @can_replay and @outcome != :stands and not @is_replaying
+  pub live can_replay = @routine != Routine.empty() and @outcome != :impossible and @notebook.may_watch(@routine)
+  pub live can_answer = @can_replay and @outcome != :stands and not @notebook.is_old_news(@routine) and not @is_replaying
 
   pub live seen = if @showing is some(showing) {
     events(@story.morning, @routine)[..showing.steps_done].list()
@@ -61,10 +68,10 @@ pub helper play(number: Number) {
   // spoilers.stet proves this of the plain functions. Here it's checked of the page's own state,
   // after every event of every page test.
   tested claim if @routine != Routine.whole()
+      and @saved.notebook.earlier.all(trial => trial.routine != @routine)
       and @saved.notebook.trials.all(trial => trial.routine != @routine) {
-    @scene.pose == :standing
+    (@saved.notebook.is_old_news(@routine) or (@scene.pose == :standing and @report.tone is :neutral | :refused))
       and @seen.is_empty()
-      and @report.tone is :neutral | :refused
       and @refusal is none
       and not @is_replaying
   }
@@ -77,7 +84,7 @@ pub helper play(number: Number) {
 
   // The buttons and the keys both come here.
   pub fn run(shortcut: Shortcut) {
-    if @notebook.answer is not none { return }
+    if not @is_hunting { return }
     (first, second) = @routine.halves()
     match shortcut {
       :replay => if @is_replaying { skip_replay() } else { replay() }
@@ -109,6 +116,19 @@ pub helper play(number: Number) {
       :stands => Refusal { spare: none, cost: receipt.cost }
       :accepted | :impossible | :old_news => none
     }
+  }
+
+  pub fn take_offer() {
+    was_begun = @is_second
+    @was_turned_away = not @saved.take_offer()
+    if @was_turned_away { return }
+    @is_looking_back = false
+    if not was_begun { choose(Routine.whole()) }
+  }
+
+  pub fn look_back() {
+    choose(@routine)
+    @is_looking_back = true
   }
 
   pub action start_over() {

@@ -1,8 +1,8 @@
 // A morning is scored once, and whatever is played after that is practice.
-import test_tabs { BrowserTab, css, open_blank_tab, open_tab }
+import test_tabs { BrowserTab, css, open_tab }
 import ./driver {
-  answer, begin_practice, headline, is_practice, keep_only, kept, practice_monday, replay,
-  says_turned_away, tries,
+  answer, begin_practice, challenge, headline, is_practice, keep_only, kept, open_friday_saved_as,
+  practice_monday, question, replay, says_turned_away, tries,
 }
 
 with test_tabs
@@ -17,21 +17,6 @@ fn replay_each_alone(tab: BrowserTab, numbers: [Int]) {
 }
 
 fn own_effort(tab: BrowserTab) -> Text { tab.texts(css(".effort p"))[0] }
-
-fn challenge(tab: BrowserTab) -> Text {
-  tab.click("Copy a challenge")
-  tab.copied() else ""
-}
-
-// The question's title and its detail.
-fn question(tab: BrowserTab) -> List<Text> { tab.texts(css("dialog h2, dialog p")) }
-
-fn open_friday_saved_as(text: Str) -> BrowserTab {
-  tab = open_blank_tab()
-  tab.store(:local, "llama.morning.5", text)
-  tab.visit("/?morning=5")
-  tab
-}
 
 test "an unsolved morning has no Start over, and every try counts" {
   tab = open_tab("/")

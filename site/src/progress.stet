@@ -1,5 +1,5 @@
-// A morning's score and its practice round, which are kept in the browser and are the same in every
-// tab.
+// A morning's score, its second hunt and its practice round, which are kept in the browser and are
+// the same in every tab.
 import storage
 import ./attempt { Receipt }
 import ./library { Number }
@@ -18,8 +18,14 @@ pub helper progress(number: Number, on.outside_change) {
   pub live round = @saved.value.round(@story.morning)
   pub live notebook = @saved.value.notebook(@story.morning)
   pub live rival = search(@story.morning)
-  pub live final_score = score.score(@saved.value.scored_notebook(@story.morning), @rival)
-  pub live round_score = score.score(@notebook, @rival)
+  live scored = @saved.value.scored_notebook(@story.morning)
+  pub live final_score = score.score(@scored, @rival)
+
+  // The hunt that the result begins with.
+  pub live told = if @round == :practice { @notebook } else { @scored }
+  pub live told_score = score.score(@told, @rival)
+
+  pub live second_rival = @saved.value.second_search(@story.morning)
   pub live is_second_open = @saved.value.is_second_open(@story.morning)
 
   pub fn replay(routine: Routine, quoted: Int) -> Bool {
@@ -30,10 +36,12 @@ pub helper progress(number: Number, on.outside_change) {
     save_answer(@saved, @story.morning, routine, Quote { round: @round, tries: quoted })
   }
 
+  pub fn take_offer() -> Bool { save_offer(@saved, @story.morning) }
+
   pub fn start_over(agreed: Consent) -> Bool { save_start_over(@saved, @story.morning, agreed) }
 }
 
-// These three are outside the helper so that the claims in app.stet can name them. They change the
+// These four are outside the helper so that the claims in app.stet can name them. They change the
 // newest save, which another tab may have changed since this one heard of it.
 pub fn save_replay(
   saved: storage.slot<Save>,
@@ -51,6 +59,10 @@ pub fn save_answer(
   quote: Quote,
 ) -> Receipt? {
   saved.change(it => it.submit(morning, routine, quote))
+}
+
+pub fn save_offer(saved: storage.slot<Save>, morning: Morning) -> Bool {
+  saved.change(it => it.take_offer(morning))
 }
 
 pub fn save_start_over(saved: storage.slot<Save>, morning: Morning, agreed: Consent) -> Bool {

@@ -6,7 +6,7 @@ pub view Controls(game: play) {
   <div class="controls">
     <p class="tries">
       <span>{game.notebook.tries().with_noun("try", "tries")}</span>
-      <small>"The search took {game.rival.tries()}"</small>
+      <small>"The search took {game.tries_to_beat}"</small>
     </p>
     <ReplayButton game={game}/>
     <AnswerButton game={game}/>

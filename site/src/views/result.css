@@ -7,6 +7,19 @@ hgroup p { margin: 0; color: var(--faint); }
 h2 { margin: 0; color: var(--sat); font: 700 1.6rem var(--font-heading); outline: none; }
 h3 { margin: 0; font: 700 1.2rem var(--font-heading); }
 
+.offer {
+  display: flex;
+  flex-wrap: wrap;
+  align-items: center;
+  gap: 8px 12px;
+  padding: 8px 14px;
+  border-radius: var(--radius);
+  background: var(--hover);
+}
+
+.offer p { flex: 1 1 12rem; margin: 0; }
+.withheld { display: block; margin-top: 10px; font-size: 0.85rem; }
+
 .scores {
   display: grid;
   grid-template-columns: repeat(auto-fit, minmax(min(100%, 19rem), 1fr));
@@ -24,5 +37,5 @@ h3 { margin: 0; font: 700 1.2rem var(--font-heading); }
 .badge-art { flex: none; width: 26px; }
 
 @media print {
-  .actions, .scores { display: none; }
+  .actions, .offer, .scores { display: none; }
 }

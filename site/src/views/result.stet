@@ -5,7 +5,6 @@ import ../art/tassel { TasselBadge }
 import ../comic
 import ../game { play }
 import ../library { Number }
-import ../notebook { Notebook }
 import ../routine { Routine }
 import ../score { Effort, Score, Tassel }
 import ./strip { Strip }
@@ -44,17 +43,42 @@ pub view Result(game: play, number: Number, answer: Routine, round: Score, score
         <a class="button primary" href="?morning={library.after(number)}">"Next llama"</a>
       </div>
     </header>
+    if not game.is_practice { <Offer game={game}/> }
     <Strip comic={comic.tell(game.story, answer)} llama={game.story.llama}/>
     <div class="scores">
       <Award score={score} is_practice={game.is_practice}/>
-      <Side
-        name={if game.is_practice { "You, in practice" } else { "You" }}
-        effort={round.player}
-        notebook={game.notebook}
-      />
-      <Side name="The search" effort={round.search} notebook={game.rival}/>
+      <Side name={if game.is_practice { "You, in practice" } else { "You" }} effort={round.player}>
+        <Trail notebook={game.told}/>
+      </Side>
+      <Side name="The search" effort={round.search}>
+        if game.is_second_open {
+          <small class="withheld">
+            "Its rows could give her other grudge away, so they're hidden until the second hunt is "
+            "won or given up."
+          </small>
+        } else {
+          <Trail notebook={game.rival}/>
+        }
+      </Side>
     </div>
   </main>
+}
+
+view Offer(game: play) {
+  <section class="offer" aria-label="Her other grudge">
+    if game.is_second_open {
+      <p>
+        if game.is_second {
+          "Your second hunt is under way, with {game.notebook.tries().with_noun("try", "tries")} so far."
+        } else {
+          "Something else makes her sit too. Find it, and earn a rosette."
+        }
+      </p>
+      <button class="primary" on.click={game.take_offer()}>"Find her other grudge"</button>
+    } else if game.second_rival is none {
+      <p>"There's no other grudge to find."</p>
+    }
+  </section>
 }
 
 view Award(score: Score, is_practice: Bool) {
@@ -86,11 +110,11 @@ view Award(score: Score, is_practice: Bool) {
   </section>
 }
 
-view Side(name: Str, effort: Effort, notebook: Notebook) {
+view Side(name: Str, effort: Effort, children: view()) {
   <section class="effort">
     <h3>{name}</h3>
     <p>{summary(effort)}</p>
-    <Trail notebook={notebook}/>
+    children()
   </section>
 }
 

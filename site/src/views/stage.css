@@ -15,7 +15,7 @@
 
 .sat h2 { color: var(--sat); }
 .stood h2 { color: var(--stood); }
-.refused h2 { color: var(--refused); }
+.refused h2, .old_news h2 { color: var(--refused); }
 
 .mends { display: flex; flex-wrap: wrap; gap: 6px; margin-top: 6px; }
 

@@ -5,6 +5,7 @@
 
 .trials { margin: 6px 0 0; padding: 2px; list-style: none; }
 .trials li { margin: 0; }
+.trials .divide { margin: 2px 6px 4px; border-bottom: var(--line); color: var(--faint); font-size: 0.8rem; }
 
 .trial {
   display: grid;

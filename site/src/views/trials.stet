@@ -37,6 +37,12 @@ pub view Logbook(game: play) {
       for i, trial in reverse game.notebook.trials key i {
         <Entry game={game} label="{i + 1}" name="Try {i + 1}" trial={trial}/>
       }
+      if game.is_second {
+        <li class="divide">"The second hunt's tries begin above this line."</li>
+      }
+      for i, trial in reverse game.notebook.earlier key i {
+        <Entry game={game} label="{i + 1}" name="First hunt, try {i + 1}" trial={trial}/>
+      }
       <Entry
         game={game}
         label="–"

@@ -1,0 +1,171 @@
+// The hunt for her other grudge.
+import test_tabs { BrowserTab, css, open_tab, wait }
+import ./driver {
+  answer, click_step, detail, headline, is_practice, is_second_hunt, keep_only, kept, marks, offer,
+  open_friday_saved_as, question, replay, says_turned_away, tries,
+}
+
+with test_tabs
+
+const toenails_and_socks: List<Int> = [3, 17]
+const tassels_and_hen: List<Int> = [9, 11, 13, 21, 25]
+const old_news = "That's old news, so it costs no try."
+const shortest = "Back to the shortest sit"
+
+fn hunt_again(morning: Int, first_answer: [Int]) -> BrowserTab {
+  tab = open_tab("/?morning={morning}")
+  answer(tab, first_answer)
+  tab.click(offer)
+  tab
+}
+
+fn answer_cost(tab: BrowserTab) -> Text { tab.texts(css("#answer-cost")).join("") }
+
+fn efforts(tab: BrowserTab) -> List<Text> { tab.texts(css(".effort p")) }
+
+fn search_rows(tab: BrowserTab) -> Int { tab.count(css(".effort:nth-child(3) .trial")) }
+
+test "the offer hides the search's rows, and leads to a board that shows the known grudge" {
+  tab = open_tab("/?morning=5")
+  answer(tab, toenails_and_socks)
+  expect tab.is_visible("Friday, 3 tassels")
+  for _ in 0..2 {
+    expect efforts(tab) == ["3 tries, to get down to 2 steps", "18 tries, to get down to 2 steps"]
+    expect search_rows(tab) == 0 and tab.count(css(".effort .trial")) == 3
+    expect tab.has_text(css(".withheld"), "could give her other grudge away")
+    tab.click(offer)
+    expect is_second_hunt(tab) and tries(tab) == 0 and kept(tab).size == 30
+    expect tab.texts(css(".known li")) == ["Trim her toenails", "Pull on her socks"]
+    expect tab.is_visible("The search took 29") and not tab.is_visible("Start over")
+    expect tab.texts(css(".logbook .ending")) == ["stood", "stood", "sat", "sat"]
+    tab.reload()
+    expect is_second_hunt(tab)
+    tab.click("First result")
+  }
+}
+
+test "the first hunt's routines stay free, below the line where the second's begin" {
+  tab = hunt_again(5, toenails_and_socks)
+  tab.click("First hunt, try 3: stood after 1 step")
+  expect kept(tab) == [3] and tab.texts(css("#replay-cost")) == ["free"]
+  replay(tab)
+  keep_only(tab, [1])
+  replay(tab)
+  expect tries(tab) == 1
+  expect tab.texts(css(".logbook .count, .logbook .divide"))
+    == ["1", "The second hunt's tries begin above this line.", "3", "2", "1", "–"]
+}
+
+test "old news is named at once, costs nothing, and is only replayed if it's been seen" {
+  tab = hunt_again(5, tassels_and_hen)
+  expect tab.is_disabled(shortest)
+  keep_only(tab, [9, 11, 13, 18, 21, 25])
+  replay(tab)
+  expect headline(tab) == "She stands, after 6 steps." and tries(tab) == 1
+  expect marks(tab) == ["♥ hummed"] and tab.texts(css("#mark-17")) == ["♥ hummed"]
+  expect tab.is_disabled(shortest)
+
+  click_step(tab, 12)
+  expect headline(tab) == old_news and marks(tab) == []
+  expect detail(tab)
+    == "You know that she sits after “Add ear tassels” (9), then “Perch the hen” (25)."
+  for button in ["Replay", "Give as answer", shortest] { expect tab.is_disabled(button) }
+  for key in ["r", "b"] { tab.press(key) }
+  expect headline(tab) == old_news and kept(tab) == [9, 11, 12, 13, 18, 21, 25]
+
+  keep_only(tab, [9, 25])
+  expect headline(tab) == "That can't be done, so it costs no try."
+  expect detail(tab) == "“Perch the hen” (25) needs “Lash on the tent” (21) first."
+
+  tab.click("All")
+  expect headline(tab) == old_news and tab.texts(css("#replay-cost")) == ["free"]
+  expect tab.is_disabled("Give as answer") and tab.is_disabled(shortest)
+  tab.click("Replay")
+  expect headline(tab) == "Replaying the morning…"
+  wait(10s)
+
+  for button in ["First result", offer] { tab.click(button) }
+  tab.reload()
+  expect tries(tab) == 1 and tab.is_disabled(shortest)
+}
+
+test "a treat that only keeps a routine from being old news is spare" {
+  tab = hunt_again(5, toenails_and_socks)
+  tab.click("None")
+  tab.click(shortest)
+  expect kept(tab).size == 30 and headline(tab) == "Thirty ordinary steps, and La Duquesa sat."
+  keep_only(tab, [3, 7, 9, 11, 13, 17, 21, 25])
+  expect answer_cost(tab) == "up to 1 try to check"
+  tab.click("Give as answer")
+  expect headline(tab) == "That's not the answer yet." and tries(tab) == 1
+  expect detail(tab) == "She still sits without “Offer an apple” (7). Checking took 1 try."
+}
+
+test "a look at the first result keeps the chosen steps, and no key spends a try there" {
+  tab = hunt_again(5, toenails_and_socks)
+  keep_only(tab, [1, 2])
+  tab.click("Replay")
+  tab.click("First result")
+  expect tab.has_text(css(".offer"), "under way, with 1 try so far.")
+  for key in ["1", "r"] { tab.press(key) }
+  wait(10s)
+  tab.click(offer)
+  expect kept(tab) == [1, 2] and tries(tab) == 1
+}
+
+test "with no other grudge to find, the result says so, and shows the search's rows" {
+  morning = each(3, 119)
+  tab = open_tab("/?morning={morning}")
+  answer(tab, if morning == 3 { [9, 20, 27] } else { [14, 17] })
+  expect tab.is_visible("There's no other grudge to find.") and not tab.is_visible(offer)
+  expect search_rows(tab) > 0 and efforts(tab)[1].starts_with("{search_rows(tab)} tries")
+  tab.click("Start over")
+  expect question(tab) == [
+    "Start over, for practice?",
+    "Your score is kept, and practice earns no tassels. Her grudges stay the same.",
+  ]
+}
+
+// Practice has no offer, and no old news. Its result shows the search's rows.
+fn expect_plain_practice(tab: BrowserTab, steps: [Int]) {
+  expect is_practice(tab) and tries(tab) == 0
+  answer(tab, steps)
+  expect search_rows(tab) == 18 and tab.count(css(".offer")) == 0
+  expect tab.is_visible("Friday, 3 tassels")
+}
+
+test "Start over gives up a second hunt for good, after a question that says so" {
+  tab = open_friday_saved_as(`{"tries":[[2,16],[16],[2]],"answer":[2,16]}`)
+  tab.click(offer)
+  keep_only(tab, [1])
+  replay(tab)
+  for button in ["First result", "Start over"] { tab.click(button) }
+  expect question(tab) == [
+    "Give up the second hunt, and start over?",
+    "It will be given up for good. Your score is kept, and practice earns no tassels or rosette.",
+  ]
+  for button in ["Cancel", offer] { tab.click(button) }
+  expect is_second_hunt(tab) and tries(tab) == 1
+  for button in ["First result", "Start over", "Practice"] { tab.click(button) }
+  expect_plain_practice(tab, tassels_and_hen)
+  for button in ["Start over", "Erase"] { tab.click(button) }
+  expect_plain_practice(tab, toenails_and_socks)
+}
+
+test "a save that already has a practice round has no second hunt" {
+  tab = open_friday_saved_as(
+    `{"tries":[[2,16],[16],[2]],"answer":[2,16],"practice":{"tries":[],"answer":null}}`
+  )
+  expect_plain_practice(tab, tassels_and_hen)
+}
+
+test "an answer is turned away if another tab has given the second hunt up" {
+  tab = hunt_again(5, toenails_and_socks)
+  keep_only(tab, tassels_and_hen)
+  given_up =
+    `{"tries":[[2,16],[16],[2]],"answer":[2,16],"practice":{"tries":[]},"second":{"tries":[]}}`
+  tab.store(:local, "llama.morning.5", given_up, is_heard: false)
+  tab.click("Give as answer")
+  expect says_turned_away(tab) and is_practice(tab) and tries(tab) == 0
+  expect tab.is_visible("Friday, 3 tassels") and tab.stored(:local, "llama.morning.5") == given_up
+}

@@ -23,6 +23,7 @@ pub helper play(number: Number) {
   pub live told = @saved.told
   pub live told_score = @saved.told_score
   pub live second_rival = @saved.second_rival
+  pub live second_score = @saved.second_score
   pub live is_practice = @saved.round == :practice
   pub live is_second = @saved.round == :second
   pub live is_second_open = @saved.is_second_open
@@ -32,6 +33,7 @@ pub helper play(number: Number) {
   pub var refusal: Refusal? = none  // Why the chosen routine was turned down as an answer.
   var was_turned_away = false  // Whether the last move came too late for a change in another tab.
   var is_looking_back = false  // Whether this tab has left the second hunt for the first result.
+  pub var has_just_won = false  // Whether this tab gave the answer that won the second hunt.
 
   pub live is_hunting = @notebook.answer is none and not (@is_second and @is_looking_back)
   pub live tries_to_beat = if @is_second and @second_rival is some(second) { second.tries() } else { @rival.tries() }
@@ -111,6 +113,7 @@ pub helper play(number: Number) {
     checked = @saved.submit(@routine, @answer_cost)
     @was_turned_away = checked is none
     receipt = checked else return
+    @has_just_won = @is_second and receipt.verdict == :accepted
     @refusal = match receipt.verdict {
       :spare(at) => Refusal { spare: at, cost: receipt.cost }
       :stands => Refusal { spare: none, cost: receipt.cost }

@@ -26,6 +26,7 @@ pub helper progress(number: Number, on.outside_change) {
   pub live told_score = score.score(@told, @rival)
 
   pub live second_rival = @saved.value.second_search(@story.morning)
+  pub live second_score = @saved.value.second_score(@story.morning)
   pub live is_second_open = @saved.value.is_second_open(@story.morning)
 
   pub fn replay(routine: Routine, quoted: Int) -> Bool {

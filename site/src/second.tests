@@ -1,8 +1,8 @@
 // The hunt for her other grudge.
 import test_tabs { BrowserTab, css, open_tab, wait }
 import ./driver {
-  answer, click_step, detail, headline, is_practice, is_second_hunt, keep_only, kept, marks, offer,
-  open_friday_saved_as, question, replay, says_turned_away, tries,
+  answer, challenge, click_step, detail, headline, is_practice, is_second_hunt, keep_only, kept,
+  marks, offer, open_friday_saved_as, question, replay, says_turned_away, tries,
 }
 
 with test_tabs
@@ -24,6 +24,11 @@ fn answer_cost(tab: BrowserTab) -> Text { tab.texts(css("#answer-cost")).join(""
 fn efforts(tab: BrowserTab) -> List<Text> { tab.texts(css(".effort p")) }
 
 fn search_rows(tab: BrowserTab) -> Int { tab.count(css(".effort:nth-child(3) .trial")) }
+
+// The steps' numbers in each comic, one comic after the other.
+fn panels(tab: BrowserTab) -> List<Int> {
+  tab.texts(css(".caption")).filter_map(text => text.cut('.').0.to_int())
+}
 
 test "the offer hides the search's rows, and leads to a board that shows the known grudge" {
   tab = open_tab("/?morning=5")
@@ -168,4 +173,99 @@ test "an answer is turned away if another tab has given the second hunt up" {
   tab.click("Give as answer")
   expect says_turned_away(tab) and is_practice(tab) and tries(tab) == 0
   expect tab.is_visible("Friday, 3 tassels") and tab.stored(:local, "llama.morning.5") == given_up
+}
+
+test "a win shows both comics, each with its tries and rows, and leaves the score alone" {
+  tab = hunt_again(5, toenails_and_socks)
+  keep_only(tab, tassels_and_hen)
+  expect answer_cost(tab) == "up to 3 tries to check"
+  tab.click("Give as answer")
+  expect tab.is_focused(css("h2", text: "Her other grudge"))
+  for is_reloaded in [false, true] {
+    if is_reloaded { tab.reload() }
+    expect panels(tab) == toenails_and_socks + tassels_and_hen
+    expect tab.has_text(css(".other .moral"), "chicken") and not tab.is_visible(offer)
+    expect efforts(tab) == [
+      "3 tries, to get down to 2 steps",
+      "18 tries, to get down to 2 steps",
+      "3 tries, to get down to 5 steps",
+      "29 tries, to get down to 5 steps",
+    ]
+    expect tab.count(css(".other .effort:nth-child(3) .trial")) == 29
+      and search_rows(tab) == 18 + 29
+    expect tab.count(css(".effort:nth-child(2) .trial")) == 3 + 3
+    expect tab.is_visible("You earned a gold rosette.") and tab.count(css(".other .star")) == 1
+    expect challenge(tab).starts_with("I took 3 tries")
+  }
+}
+
+test "the second hunt's own tries count toward it, and the first's tassels stay" {
+  tab = hunt_again(5, tassels_and_hen)
+  keep_only(tab, [9, 11, 13, 18, 21, 25])
+  replay(tab)
+  answer(tab, toenails_and_socks)
+  expect efforts(tab)[2..]
+    == ["4 tries, to get down to 2 steps", "18 tries, to get down to 2 steps"]
+  expect tab.count(css(".award .earned")) == 2 and tab.count(css("nav .earned")) == 2
+}
+
+test "a sit from the first hunt is the shortest, and isn't paid for again" {
+  tab = open_tab("/?morning=5")
+  keep_only(tab, tassels_and_hen)
+  replay(tab)
+  answer(tab, toenails_and_socks)
+  tab.click(offer)
+  expect kept(tab).size == 30
+  tab.click(shortest)
+  expect kept(tab) == tassels_and_hen and answer_cost(tab) == "up to 2 tries to check"
+  tab.click("Give as answer")
+  expect efforts(tab)[0].starts_with("4 tries") and efforts(tab)[2].starts_with("2 tries")
+}
+
+test "a rosette is only gold for strictly fewer tries than the second search's 29" {
+  total = each(28, 29)
+  misses = List.filled_by(total - 3, i => "[{i % 7},{8 + i / 7}]")
+  first = `"tries":[[2,16],[16],[2]],"answer":[2,16]`
+  tab = open_friday_saved_as(`{` + first + `,"second":{"tries":[` + misses.join(",") + `]}}`)
+  answer(tab, tassels_and_hen)
+  expect efforts(tab)[2] == "{total} tries, to get down to 5 steps"
+  expect tab.texts(css(".other .award h3"))
+    == [if total == 28 { "You earned a gold rosette." } else { "You earned a rosette." }]
+  expect tab.count(css(".other .star")) == Int(total == 28)
+}
+
+test "any copy of a step makes old news" {
+  tab = hunt_again(6, [13, 15, 17, 20])
+  keep_only(tab, [10, 13, 17, 20])
+  expect detail(tab)
+    == "You know that she sits after “Take her photo” (10), then “Tighten the cinch” (20)."
+  answer(tab, [5, 13, 17, 18, 21])
+  expect efforts(tab)[2] == "3 tries, to get down to 5 steps"
+}
+
+test "her grudges can share a step" {
+  tab = hunt_again(43, [5, 13, 15, 17])
+  answer(tab, [2, 13, 15, 17, 20])
+  expect efforts(tab)[2] == "4 tries, to get down to 5 steps"
+}
+
+test "both comics print, and the offer doesn't" {
+  tab = open_tab("/?morning=5")
+  answer(tab, toenails_and_socks)
+  tab.set_printing(true)
+  expect not tab.is_visible(offer)
+  tab.set_printing(false)
+  tab.click(offer)
+  answer(tab, tassels_and_hen)
+  tab.set_printing(true)
+  for words in [
+    "Why La Duquesa sat",
+    "17. Pull on her socks",
+    "Her other grudge",
+    "25. Perch the hen",
+  ] {
+    expect tab.is_visible(words)
+  }
+
+  expect not tab.is_visible("You earned a gold rosette.")
 }

@@ -1,4 +1,5 @@
-.result { display: grid; gap: 16px; }
+.result, .other { display: grid; gap: 16px; }
+.other { margin-top: 16px; }
 .result > header { display: flex; flex-wrap: wrap; align-items: center; gap: 8px; }
 hgroup { margin-right: auto; }
 hgroup p { margin: 0; color: var(--faint); }
@@ -34,8 +35,10 @@ h3 { margin: 0; font: 700 1.2rem var(--font-heading); }
 .award li { display: flex; align-items: center; gap: 10px; margin: 0; font-weight: 700; }
 .award .missed { color: var(--faint); font-weight: 400; }
 .award p:not(.counted) { font-size: 0.85rem; }
+.prize { display: block; width: 64px; margin: 12px 0; }
 .badge-art { flex: none; width: 26px; }
 
 @media print {
   .actions, .offer, .scores { display: none; }
+  .other { break-inside: avoid; }
 }

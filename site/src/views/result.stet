@@ -1,6 +1,7 @@
 // The end of a morning: the comic, and how it compares with the automatic search.
 import browser
 import widgets/toasts
+import ../art/rosette { RosetteBadge }
 import ../art/tassel { TasselBadge }
 import ../comic
 import ../game { play }
@@ -29,7 +30,7 @@ pub view Result(game: play, number: Number, answer: Routine, round: Score, score
   <main class="result">
     <header>
       <hgroup>
-        <h2 tabindex="-1" autofocus>"Why {game.story.llama} sat"</h2>
+        <h2 tabindex="-1" autofocus={not game.has_just_won}>"Why {game.story.llama} sat"</h2>
         <p>
           if game.is_practice { <span class="badge primary">"Practice"</span> " " }
           "Thirty steps came down to {round.player.steps}. "
@@ -61,7 +62,35 @@ pub view Result(game: play, number: Number, answer: Routine, round: Score, score
         }
       </Side>
     </div>
+    if game.is_second { <OtherGrudge game={game}/> }
   </main>
+}
+
+// The second hunt's comic and prize, once it's won.
+view OtherGrudge(game: play) {
+  score = game.second_score else return
+  answer = game.notebook.answer else return
+  rival = game.second_rival else return
+
+  <section class="other" aria-labelledby="other-title">
+    <hgroup>
+      <h2 id="other-title" tabindex="-1" autofocus={game.has_just_won}>"Her other grudge"</h2>
+      <p>"Thirty steps came down to {score.player.steps}. {score.headline()}"</p>
+    </hgroup>
+    <Strip comic={comic.tell(game.story, answer)} llama={game.story.llama}/>
+    <div class="scores">
+      <section class="award">
+        <h3>"You earned a {score.rosette().label}."</h3>
+        <RosetteBadge class="prize" rosette={score.rosette()}/>
+        <p>
+          "It's gold for fewer tries than the search, which knew her first grudge too, and had none "
+          "of your tries."
+        </p>
+      </section>
+      <Side name="You" effort={score.player}><Trail notebook={game.notebook}/></Side>
+      <Side name="The search" effort={score.search}><Trail notebook={rival}/></Side>
+    </div>
+  </section>
 }
 
 view Offer(game: play) {
@@ -75,7 +104,9 @@ view Offer(game: play) {
         }
       </p>
       <button class="primary" on.click={game.take_offer()}>"Find her other grudge"</button>
-    } else if game.second_rival is none {
+    } else if game.second_score is some(won) {
+      <p>"You found both of her grudges, and earned a {won.rosette().label}."</p>
+    } else {
       <p>"There's no other grudge to find."</p>
     }
   </section>

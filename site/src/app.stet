@@ -59,7 +59,7 @@ view Morning(number: Number) {
     on.keydown={if @listener.press(event, keys.commands) is some(shortcut) { @game.run(shortcut) }}
   >
     <title>"{@game.story.title} · Why the Llama Sat"</title>
-    <Masthead current={number} current_score={@game.final_score}/>
+    <Masthead current={number} current_prizes={@game.prizes}/>
     if not @game.is_hunting
         and @game.told.answer is some(answer)
         and @game.told_score is some(round)

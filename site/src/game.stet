@@ -24,6 +24,7 @@ pub helper play(number: Number) {
   pub live told_score = @saved.told_score
   pub live second_rival = @saved.second_rival
   pub live second_score = @saved.second_score
+  pub live prizes = @saved.prizes
   pub live is_practice = @saved.round == :practice
   pub live is_second = @saved.round == :second
   pub live is_second_open = @saved.is_second_open

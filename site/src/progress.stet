@@ -6,7 +6,7 @@ import ./library { Number }
 import ./morning { Morning }
 import ./routine { Routine }
 import ./save { Consent, Quote, Save }
-import ./score
+import ./score { Prizes }
 import ./search { search }
 
 // The number is read once, so a view that has one of these needs it as its key.
@@ -28,6 +28,7 @@ pub helper progress(number: Number, on.outside_change) {
   pub live second_rival = @saved.value.second_search(@story.morning)
   pub live second_score = @saved.value.second_score(@story.morning)
   pub live is_second_open = @saved.value.is_second_open(@story.morning)
+  pub live prizes = Prizes { score: @final_score, rosette: @second_score?.rosette() }
 
   pub fn replay(routine: Routine, quoted: Int) -> Bool {
     save_replay(@saved, @story.morning, routine, Quote { round: @round, tries: quoted })

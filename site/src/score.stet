@@ -16,6 +16,9 @@ pub table Rosette | label: Str {
   gold            | "gold rosette"
 }
 
+// What a morning has earned.
+pub data Prizes { score: Score? = none, rosette: Rosette? = none }
+
 // There's no score until both have an answer.
 pub fn score(player: Notebook, search: Notebook) -> Score? {
   claim (result is none) == (player.answer is none or search.answer is none)

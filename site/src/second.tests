@@ -1,8 +1,8 @@
 // The hunt for her other grudge.
 import test_tabs { BrowserTab, css, open_tab, wait }
 import ./driver {
-  answer, challenge, click_step, detail, headline, is_practice, is_second_hunt, keep_only, kept,
-  marks, offer, open_friday_saved_as, question, replay, says_turned_away, tries,
+  answer, begin_practice, challenge, click_step, detail, headline, is_practice, is_second_hunt,
+  keep_only, kept, marks, offer, open_friday_saved_as, question, replay, says_turned_away, tries,
 }
 
 with test_tabs
@@ -196,7 +196,14 @@ test "a win shows both comics, each with its tries and rows, and leaves the scor
     expect tab.count(css(".effort:nth-child(2) .trial")) == 3 + 3
     expect tab.is_visible("You earned a gold rosette.") and tab.count(css(".other .star")) == 1
     expect challenge(tab).starts_with("I took 3 tries")
+    expect tab.is_visible("Friday, 3 tassels and a gold rosette")
   }
+
+  begin_practice(tab)
+  expect is_practice(tab) and tab.is_visible("Friday, 3 tassels and a gold rosette")
+  tab.click("Monday, 0 tassels")
+  expect tab.is_visible("Friday, 3 tassels and a gold rosette")
+    and tab.count(css("nav .rosette")) == 1
 }
 
 test "the second hunt's own tries count toward it, and the first's tassels stay" {
@@ -231,16 +238,25 @@ test "a rosette is only gold for strictly fewer tries than the second search's 2
   expect efforts(tab)[2] == "{total} tries, to get down to 5 steps"
   expect tab.texts(css(".other .award h3"))
     == [if total == 28 { "You earned a gold rosette." } else { "You earned a rosette." }]
-  expect tab.count(css(".other .star")) == Int(total == 28)
+  for place in [".other", "nav"] { expect tab.count(css("{place} .star")) == Int(total == 28) }
+  expect tab.is_visible("Friday, 3 tassels and a rosette") == (total == 29)
 }
 
-test "any copy of a step makes old news" {
+test "any copy of a step makes old news, and the Strays link has this stray's prizes" {
   tab = hunt_again(6, [13, 15, 17, 20])
+  expect tab.is_visible("Strays, 3 tassels") and tab.count(css("nav a:last-child .earned")) == 3
   keep_only(tab, [10, 13, 17, 20])
   expect detail(tab)
     == "You know that she sits after “Take her photo” (10), then “Tighten the cinch” (20)."
   answer(tab, [5, 13, 17, 18, 21])
   expect efforts(tab)[2] == "3 tries, to get down to 5 steps"
+  expect tab.count(css("nav a:last-child .rosette")) == 1
+
+  expect open_tab("/?morning=7").is_visible("Strays, 0 tassels")
+  tab.click("Strays, 3 tassels and a gold rosette")
+  expect tab.address().ends_with("?morning=6")
+  tab.click("Monday, 0 tassels")
+  expect tab.is_visible("Strays") and tab.count(css("nav a:last-child svg")) == 0
 }
 
 test "her grudges can share a step" {

@@ -23,12 +23,12 @@ a {
 a:hover { background: var(--hover); }
 a[aria-current] { border-color: var(--ink); background: white; }
 
-.tassels { display: flex; justify-content: center; }
+.tassels { display: flex; justify-content: center; align-items: center; }
 
 @media (max-width: 560px) {
   header { margin-bottom: 8px; }
   nav { flex-basis: 100%; gap: 0; }
-  a { padding: 0 4px; }
+  a { min-width: fit-content; padding: 0 2px; }
 }
 
 @media print {

@@ -1,12 +1,13 @@
 // The title, and a link to each morning.
 import storage
+import ../art/rosette { RosetteBadge }
 import ../art/tassel { TasselBadge }
 import ../library { Number }
 import ../progress { progress }
-import ../score { Score, Tassel }
+import ../score { Prizes, Tassel }
 import ./help { Help }
 
-pub view Masthead(current: Number?, current_score: Score? = none) {
+pub view Masthead(current: Number?, current_prizes: Prizes = Prizes {}) {
   var is_helping = false
   live last_stray = storage.slot("llama.last-stray", library.first_stray)
   live is_stray = current is some(number) and library.is_stray(number)
@@ -22,10 +23,16 @@ pub view Masthead(current: Number?, current_score: Score? = none) {
     <button on.click={@is_helping = true}>"How to play"</button>
     <nav aria-label="Mornings">
       for number in 1..library.first_stray {
-        <Day number={number} is_current={current == number} current_score={current_score}/>
+        <Day number={number} is_current={current == number} current_prizes={current_prizes}/>
       }
-      <a href="?morning={@last_stray.value}" aria-current={if @is_stray { "page" }}>
+      // On a stray, the link stands for that one, even if another tab has met a later one.
+      <a
+        href="?morning={if @is_stray and current is some(number) { number } else { @last_stray.value }}"
+        aria-label={if @is_stray { label("Strays", current_prizes) }}
+        aria-current={if @is_stray { "page" }}
+      >
         "Strays"
+        if @is_stray { <Badges prizes={current_prizes}/> }
       </a>
     </nav>
   </header>
@@ -35,23 +42,32 @@ pub view Masthead(current: Number?, current_score: Score? = none) {
 // This has a name so that the claims in app.stet can allow it.
 pub fn save_last_stray(last_stray: storage.slot<Int>, number: Number) { last_stray.set(number) }
 
-view Day(number: Number, is_current: Bool, current_score: Score?) {
+view Day(number: Number, is_current: Bool, current_prizes: Prizes) {
   live saved = progress(number)
 
   // The game may have caught up with a save that this copy hasn't heard of.
-  live shown = if is_current { current_score } else { @saved.final_score }
-  live earned = @shown?.tassels() else 0
+  live shown = if is_current { current_prizes } else { @saved.prizes }
 
   <a
     href="?morning={number}"
-    aria-label="{@saved.story.title}, {@earned.with_noun("tassel", "tassels")}"
+    aria-label={label(@saved.story.title, @shown)}
     aria-current={if is_current { "page" }}
   >
     {@saved.story.title.first_bytes(3)}
-    <span class="tassels">
-      for tassel in Tassel.all {
-        <TasselBadge width="11" tassel={tassel} is_earned={@shown?.has(tassel) else false}/>
-      }
-    </span>
+    <Badges prizes={@shown}/>
   </a>
+}
+
+fn label(name: Str, prizes: Prizes) -> Text {
+  tassels = (prizes.score?.tassels() else 0).with_noun("tassel", "tassels")
+  if prizes.rosette is some(rosette) { "{name}, {tassels} and a {rosette.label}" } else { "{name}, {tassels}" }
+}
+
+view Badges(prizes: Prizes) {
+  <span class="tassels">
+    for tassel in Tassel.all {
+      <TasselBadge width="11" tassel={tassel} is_earned={prizes.score?.has(tassel) else false}/>
+    }
+    if prizes.rosette is some(rosette) { <RosetteBadge width="16" rosette={rosette}/> }
+  </span>
 }

@@ -166,6 +166,14 @@ test "the help tells of practice" {
   )
 }
 
+test "the help tells of the second hunt" {
+  tab = open_tab("/")
+  tab.click("How to play")
+  for words in ["a second hunt", "old news", "gold if you beat the search", "Start over gives up"] {
+    expect tab.has_text(css("dialog"), words)
+  }
+}
+
 test "a morning can be played by its shortcuts" {
   tab = open_tab("/")
   tab.press("1")

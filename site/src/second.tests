@@ -285,3 +285,22 @@ test "both comics print, and the offer doesn't" {
 
   expect not tab.is_visible("You earned a gold rosette.")
 }
+
+// Stray 852's known grudge has three long names, and both Friday and the stray get a rosette.
+test "the offer, the board, both comics and the bar fit a phone" {
+  set_time_limit(120s)
+  width = each(320, 360)
+  tab = hunt_again(5, toenails_and_socks)
+  answer(tab, tassels_and_hen)
+  tab.resize(width, 700)
+  tab.visit("/?morning=852")
+  stage_height = tab.bounding_box(css(".stage")).height
+  answer(tab, [11, 12, 14, 18, 19])
+  expect tab.is_visible(offer) and not tab.overflows_horizontally(css("html"))
+  tab.click(offer)
+  keep_only(tab, [11, 12, 14, 18, 19])
+  expect headline(tab) == old_news and not tab.overflows_horizontally(css("html"))
+  expect tab.bounding_box(css(".stage")).height == stage_height
+  answer(tab, [8, 11, 12, 19, 20, 22, 24])
+  expect tab.count(css("nav .rosette")) == 2 and not tab.overflows_horizontally(css("html"))
+}

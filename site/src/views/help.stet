@@ -35,6 +35,11 @@ pub view Help(on.close) {
       "Your first accepted answer is the morning's score, with every try until then. After that, "
       "Start over begins a practice round, which keeps your score and earns no tassels."
     </p>
+    <p>
+      "If there's another grudge to find, your result offers a second hunt. Whatever completes the "
+      "grudge you know is then old news, which costs no try and can't be the answer. A win earns a "
+      "rosette, which is gold if you beat the search. Start over gives up a hunt that isn't won."
+    </p>
     <details class="keys">
       <summary>"Keyboard shortcuts"</summary>
       <shortcuts.Sheet commands={keys.commands}/>

@@ -2,7 +2,10 @@
 // written from README.md, by the numbers on the cards, and calls none of the page's code.
 import random { Rng }
 import test_tabs { BrowserTab, css, open_tab }
-import ./driver { click_step, detail, headline, keep_only, is_practice, kept, marks, replay, tries }
+import ./driver {
+  click_step, detail, headline, keep_only, is_practice, is_second_hunt, kept, marks, offer, replay,
+  tries,
+}
 
 with test_tabs
 
@@ -56,21 +59,22 @@ fn cuts(routine: [Int]) -> List<List<Int>> {
   routine.map(card => without(routine, card)).filter(cut => is_possible(cut))
 }
 
-data Ending { does_sit: Bool = false, tags: Map<Int, Text> = Map() }
+// A grudge goes by its last step, the socks or the hen.
+data Ending { completed: List<Int> = [], tags: Map<Int, Text> = Map() }
 
 fn ending(routine: [Int]) -> Ending {
   var end = Ending {}, begun = List<Int>(), is_goat_hungry = false
   for card in routine {
     if card == toenails or card == tassels { begun.push(card) }
-    if card == socks and begun.has(toenails) { end.does_sit = true }
-    if card == hen and begun.has(tassels) { end.does_sit = true }
+    if card == socks and begun.has(toenails) { end.completed.push(socks) }
+    if card == hen and begun.has(tassels) { end.completed.push(hen) }
     if card == goat { is_goat_hungry = true }
     if not treats.has(card) { continue }
     if is_goat_hungry {
       is_goat_hungry = false
       end.tags[card] = "goat ate it"
     } else {
-      if not begun.is_empty() and not end.does_sit { end.tags[card] = "♥ hummed" }
+      if not begun.is_empty() and end.completed.is_empty() { end.tags[card] = "♥ hummed" }
       begun.clear()
     }
   }
@@ -78,31 +82,54 @@ fn ending(routine: [Int]) -> Ending {
   end
 }
 
-fn sits(routine: [Int]) -> Bool { ending(routine).does_sit }
+fn sits(routine: [Int]) -> Bool { not ending(routine).completed.is_empty() }
 
-// The tries and the steps of the first accepted answer. Whatever is played after that is practice.
+// The tries and the steps of the first accepted answer. After that comes a second hunt, or
+// practice.
 data Score { tries: Int, steps: Int }
 
 // The search takes 18 tries to get down to 2 steps.
 fn Score.tassels(self) -> Int { 1 + Int(@steps <= 2) + Int(@tries < 18) }
 
-data Model { tried: List<List<Int>> = [], score: Score? = none }
+data Model {
+  tried: List<List<Int>> = [],
+  score: Score? = none,
+  known: Int? = none,  // These two are for a second hunt.
+  earlier: List<List<Int>> = [],
+}
+
+fn Model.is_practice(self) -> Bool { @score is not none and @known is none }
+
+fn Model.has_seen(self, routine: List<Int>) -> Bool { @tried.has(routine) or @earlier.has(routine) }
+
+fn Model.is_old_news(self, routine: List<Int>) -> Bool {
+  @known is some(grudge) and is_possible(routine) and ending(routine).completed.has(grudge)
+}
 
 fn Model.pay_for(edit self, routine: List<Int>) {
-  if not @tried.has(routine) { @tried.push(routine) }
+  if not @has_seen(routine) { @tried.push(routine) }
 }
 
 fn Model.known_spare(self, routine: [Int]) -> Int? {
-  routine.first_where(card => @tried.has(without(routine, card)) and sits(without(routine, card)))
+  routine.first_where(card => {
+    cut = without(routine, card)
+    @is_old_news(cut) or (@has_seen(cut) and sits(cut))
+  })
+}
+
+fn Model.can_replay(self, routine: List<Int>) -> Bool {
+  not routine.is_empty()
+    and is_possible(routine)
+    and (@has_seen(routine) or not @is_old_news(routine))
 }
 
 fn Model.can_answer(self, routine: List<Int>) -> Bool {
-  not routine.is_empty() and is_possible(routine) and (sits(routine) or not @tried.has(routine))
+  @can_replay(routine) and not @is_old_news(routine) and (sits(routine) or not @has_seen(routine))
 }
 
 fn Model.quote(self, routine: List<Int>) -> Int {
   replays = if @known_spare(routine) is not none { [routine] } else { [routine] + cuts(routine) }
-  replays.count(other => not @tried.has(other))
+  replays.count(other => not @has_seen(other))
 }
 
 // Pays for the check, and returns the spare step that it finds.
@@ -122,9 +149,11 @@ fn Model.check_answer(edit self, routine: List<Int>) -> Int? {
 
 fn Model.tag(self, routine: List<Int>, card: Int) -> Text? {
   if is_stuck(routine, card) { return "needs {try needed_by(card)}" }
-  if not @tried.has(routine) { return none }
+  if not @has_seen(routine) { return none }
   if ending(routine).tags.get(card) is some(tag) { return tag }
-  if not sits(routine) or not @tried.has(without(routine, card)) { return none }
+  if not sits(routine) { return none }
+  if @is_old_news(without(routine, card)) and not @is_old_news(routine) { return "spare" }
+  if not @has_seen(without(routine, card)) { return none }
   if sits(without(routine, card)) { "spare" } else { "✓ matters" }
 }
 
@@ -136,7 +165,8 @@ fn Model.stage(self, routine: List<Int>) -> (Text, Text) {
     return ("That can't be done, so it costs no try.", "standing")
   }
 
-  if not @tried.has(routine) { return ("{steps}, not tried yet.", "standing") }
+  if @is_old_news(routine) { return ("That's old news, so it costs no try.", "sitting") }
+  if not @has_seen(routine) { return ("{steps}, not tried yet.", "standing") }
   if sits(routine) { return ("She sits, after {steps}.", "sitting") }
   ("She stands, after {steps}.", "walking")
 }
@@ -144,20 +174,21 @@ fn Model.stage(self, routine: List<Int>) -> (Text, Text) {
 fn expect_hunt(tab: BrowserTab, model: Model, routine: List<Int>, was_refused: Bool = false) {
   (words, pose) = model.stage(routine)
   expect kept(tab) == routine and tries(tab) == model.tried.size
-  expect is_practice(tab) == (model.score is not none)
-  expect tab.is_visible("Start over") == (model.score is not none)
+  expect is_practice(tab) == model.is_practice()
+  expect is_second_hunt(tab) == (model.known is not none)
+  expect tab.is_visible("Start over") == model.is_practice()
   expect tab.count(css("nav .earned")) == (model.score?.tassels() else 0)
   expect headline(tab) == if was_refused { "That's not the answer yet." } else { words }
   expect tab.attribute(css(".yard"), "aria-label") == "La Duquesa, {pose}"
   expect marks(tab) == routine.filter_map(card => model.tag(routine, card))
 
   endings: List<Text> =
-    model.tried.reversed().map(tried => if sits(tried) { "sat" } else { "stood" })
+    (model.earlier + model.tried).reversed().map(tried => if sits(tried) { "sat" } else { "stood" })
   expect tab.texts(css(".logbook .ending")) == endings + ["sat"]
 
-  replay_cost = if routine.is_empty() or not is_possible(routine) {
+  replay_cost = if not model.can_replay(routine) {
     ""
-  } else if model.tried.has(routine) {
+  } else if model.has_seen(routine) {
     "free"
   } else {
     "1 try"
@@ -215,8 +246,8 @@ fn with_what_it_needs(routine: [Int]) -> List<Int> {
   mended.sorted()
 }
 
-// Gives the routine as the answer, and leaves out each spare step, until it counts or she stands.
-// Returns whether it counted.
+// Gives the routine as the answer, and leaves out each spare step, until it counts, she stands
+// or it's old news. Returns whether it counted.
 fn answer_and_trim(tab: BrowserTab, edit model: Model, edit routine: List<Int>) -> Bool {
   loop {
     tab.click("Give as answer")
@@ -228,7 +259,35 @@ fn answer_and_trim(tab: BrowserTab, edit model: Model, edit routine: List<Int>) 
     tab.click("Leave it out")
     routine = without(routine, card)
     expect_hunt(tab, model, routine)
+    if model.is_old_news(routine) { return false }
   }
+}
+
+// Makes one move at random, and returns whether it was an answer that counted.
+fn play_move(tab: BrowserTab, edit rng: Rng, edit model: Model, edit routine: List<Int>) -> Bool {
+  move = rng.below(10)
+  if move < 2 or routine.is_empty() {
+    if move == 0 { tab.reload() }
+    routine = near_a_cause(edit rng)
+    keep_only(tab, routine.reversed())
+  } else if move < 4 {
+    card = routine[rng.below(routine.size)]
+    click_step(tab, card)
+    routine = without(routine, card)
+  } else if not is_possible(routine) {
+    tab.click("Put back what's needed")
+    routine = with_what_it_needs(routine)
+  } else if not model.can_replay(routine) {
+    tab.press("r")
+  } else if move < 7 or not model.can_answer(routine) {
+    replay(tab)
+    model.pay_for(routine)
+  } else {
+    return answer_and_trim(tab, edit model, edit routine)
+  }
+
+  expect_hunt(tab, model, routine)
+  false
 }
 
 test "two tabs show what a plain model of Friday does, move after move" {
@@ -244,35 +303,64 @@ test "two tabs show what a plain model of Friday does, move after move" {
     turn = rng.below(2)
     tab = tabs[turn]
     edit routine = routines[turn]
-    move = rng.below(10)
-    if move < 2 or routine.is_empty() {
-      if move == 0 { tab.reload() }
-      routine = near_a_cause(edit rng)
-      keep_only(tab, routine.reversed())
-    } else if move < 4 {
-      card = routine[rng.below(routine.size)]
-      click_step(tab, card)
-      routine = without(routine, card)
-    } else if not is_possible(routine) {
-      tab.click("Put back what's needed")
-      routine = with_what_it_needs(routine)
-    } else if move < 7 or not model.can_answer(routine) {
-      replay(tab)
-      model.pay_for(routine)
-    } else if answer_and_trim(tab, edit model, edit routine) {
-      answers += 1
-      score = model.score else Score { tries: model.tried.size, steps: routine.size }
-      for either in tabs { expect_result(either, model, routine, score) }
-      yes = if model.score is none { "Practice" } else { "Erase" }
-      for button in ["Start over", yes, "None"] { tab.click(button) }
-      model = Model { score }
-      routine = []
-    } else {
-      continue
-    }
-
+    if not play_move(tab, edit rng, edit model, edit routine) { continue }
+    answers += 1
+    score = model.score else Score { tries: model.tried.size, steps: routine.size }
+    for either in tabs { expect_result(either, model, routine, score) }
+    yes = if model.score is none { "Practice" } else { "Erase" }
+    for button in ["Start over", yes, "None"] { tab.click(button) }
+    model = Model { score }
+    routine = []
     expect_hunt(tab, model, routine)
   }
 
   expect answers > 1
+}
+
+// Solves Friday with this cause after a few replays, and returns the model of its second hunt.
+fn solve_with(tab: BrowserTab, edit rng: Rng, cause: List<Int>) -> Model {
+  var model = Model {}, routine = copy cause
+  for _ in 0..5 {
+    tried = with_what_it_needs(near_a_cause(edit rng))
+    keep_only(tab, tried)
+    if not model.can_replay(tried) { continue }
+    replay(tab)
+    model.pay_for(tried)
+  }
+
+  keep_only(tab, routine)
+  expect answer_and_trim(tab, edit model, edit routine)
+  score = Score { tries: model.tried.size, steps: cause.size }
+  Model { score, known: cause.last(), earlier: model.tried }
+}
+
+test "two tabs show what the model does of a second hunt, after either grudge" {
+  set_time_limit(120s)
+  var rng = random.new(each(0..2))
+  tabs = [open_tab("/?morning=5"), open_tab("/?morning=5")]
+  var model = solve_with(tabs[0], edit rng, each(short_cause, long_cause))
+  var routines: List<List<Int>> = [[], []]
+  tabs[1].click(offer)
+  for tab in tabs { tab.click("None") }
+  for _ in 0..200 {
+    turn = rng.below(2)
+    if play_move(tabs[turn], edit rng, edit model, edit routines[turn]) {
+      expect_both_comics(tabs, model, routines[turn])
+      return
+    }
+  }
+
+  panic("the second hunt wasn't won")
+}
+
+fn expect_both_comics(tabs: [BrowserTab], model: Model, answer: [Int]) {
+  score = model.score else panic("the first hunt was solved")
+  (first, search_tries) = if model.known == socks { (short_cause, 29) } else { (long_cause, 18) }
+  for tab in tabs {
+    expect tab.texts(css(".caption")).filter_map(text => text.cut('.').0.to_int()) == first + answer
+    expect tab.texts(css(".effort p")).filter_map(text => text.cut(' ').0.to_int())
+      == [score.tries, 18, model.tried.size, search_tries]
+    expect tab.count(css("nav .earned")) == score.tassels() and tab.count(css("nav .rosette")) == 1
+    expect tab.count(css("nav .gold")) == Int(model.tried.size < search_tries)
+  }
 }

@@ -2,7 +2,10 @@
 import json
 import test_tabs { BrowserTab, css, open_blank_tab }
 import ./attempt { Attempt }
-import ./driver { detail, headline, is_practice, keep_only, says_turned_away }
+import ./driver {
+  detail, headline, is_practice, is_second_hunt, keep_only, offer, open_friday_saved_as,
+  says_turned_away, tries,
+}
 import ./save { Round, Save }
 
 with test_tabs
@@ -152,4 +155,107 @@ test "Start over in a tab that's behind erases no scored try, and no round that 
     newest == :solved or newest == shown or (shown == :practicing and newest == :practiced)
   expect says_turned_away(tab) == not may_start
   expect stored(tab) == if may_start { save_of(:practice, Attempt {}) } else { save_at(newest) }
+}
+
+// How far Friday has got, after the toenails and the socks.
+type Later = unsolved | offered | begun | won | given_up | won_and_practicing
+
+const friday_key = "llama.morning.5"
+const tassels_and_hen: List<Int> = [9, 11, 13, 21, 25]
+
+fn friday_at(stage: Later) -> Save {
+  solved = Save { tries: [[2, 16], [16], [2]], answer: [2, 16] }
+  begun = Attempt { tries: [[0]] }
+  won = Attempt {
+    tries: [[0], [8, 10, 12, 20, 24], [10, 12, 20, 24], [8, 10, 12, 20]],
+    answer: [8, 10, 12, 20, 24],
+  }
+
+  match stage {
+    :unsolved => Save { tries: [[0]] }
+    :offered => solved
+    :begun => Save { ..solved, second: begun }
+    :won => Save { ..solved, second: won }
+    :given_up => Save { ..solved, second: begun, practice: begun }
+    :won_and_practicing => Save { ..solved, second: won, practice: begun }
+  }
+}
+
+fn open_friday_behind(shown: Save, newest: Save) -> BrowserTab {
+  tab = open_friday_saved_as(json.encode(shown))
+  tab.store(:local, friday_key, json.encode(newest), is_heard: false)
+  tab
+}
+
+fn holds(tab: BrowserTab, save: Save) -> Bool {
+  tab.stored(:local, friday_key) == json.encode(save)
+}
+
+fn has_rosette(tab: BrowserTab) -> Bool { tab.count(css("nav .rosette")) == 1 }
+
+test "a move is only spent in a second hunt if it was meant for one, and that's still open" {
+  set_time_limit(120s)
+  shown = each(Later.unsolved, :begun, :given_up)
+  newest = Later.all[each(0..Later.all.size)]
+  tab = open_friday_behind(friday_at(shown), friday_at(newest))
+  keep_only(tab, tassels_and_hen)
+  button = each("Replay", "Give as answer")
+  tab.click(button)
+  is_made = newest == shown or (shown == :given_up and newest == :won_and_practicing)
+  expect says_turned_away(tab) == not is_made and holds(tab, friday_at(newest)) == not is_made
+  has_won = is_made and shown == :begun and button == "Give as answer"
+  expect has_rosette(tab) == (has_won or newest is :won | :won_and_practicing)
+}
+
+test "the offer is turned away once the second hunt is over, and keeps another tab's tries" {
+  newest = Later.all[each(0..Later.all.size)]
+  tab = open_friday_behind(friday_at(:offered), friday_at(newest))
+  tab.click(offer)
+  is_open = newest is :offered | :begun
+  expect is_second_hunt(tab) == is_open and says_turned_away(tab) == not is_open
+  if is_open { expect tries(tab) == Int(newest == :begun) }
+  if newest != :offered { expect holds(tab, friday_at(newest)) }
+}
+
+test "Start over in a tab that's behind keeps a rosette, and gives up no hunt that it didn't ask about" {
+  set_time_limit(120s)
+  shown = each(Later.offered, :won, :given_up)
+  newest = Later.all[each(0..Later.all.size)]
+  tab = open_friday_behind(friday_at(shown), friday_at(newest))
+  tab.click("Start over")
+  tab.click(if shown == :given_up { "Erase" } else { "Practice" })
+  may_start = match newest {
+    :unsolved => false
+    :offered | :begun => shown == :offered
+    :won => true
+    :given_up | :won_and_practicing => shown == :given_up
+  }
+
+  before = friday_at(newest)
+  expect says_turned_away(tab) == not may_start
+  expect holds(tab, if may_start { Save { ..before, practice: Attempt {} } } else { before })
+  expect has_rosette(tab) == (newest is :won | :won_and_practicing)
+}
+
+test "in a second hunt, a move that could now cost more than its button said is turned away" {
+  tab = open_friday_behind(
+    Save { ..friday_at(:offered), second: Attempt { tries: [[8, 10, 12, 20, 24]] } },
+    friday_at(:begun),
+  )
+  expect tab.texts(css("#replay-cost, #answer-cost")) == ["free", "up to 2 tries to check"]
+  tab.click(each("Replay", "Give as answer"))
+  expect says_turned_away(tab) and holds(tab, friday_at(:begun))
+}
+
+// The browser was cleared, and Friday was solved again with her other grudge.
+test "a move that has become old news is turned away, and shows no hum" {
+  tab = open_friday_behind(friday_at(:begun), Save {
+    answer: [8, 10, 12, 20, 24],
+    second: Attempt {},
+  })
+
+  keep_only(tab, [3, 7] + tassels_and_hen)
+  tab.click(each("Replay", "Give as answer"))
+  expect says_turned_away(tab) and headline(tab) == "That's old news, so it costs no try."
+  expect tab.count(css(".mark.hummed")) == 0 and tries(tab) == 0
 }

@@ -37,7 +37,12 @@ pub helper play(number: Number) {
   pub var has_just_won = false  // Whether this tab gave the answer that won the second hunt.
 
   pub live is_hunting = @notebook.answer is none and not (@is_second and @is_looking_back)
-  pub live tries_to_beat = if @is_second and @second_rival is some(second) { second.tries() } else { @rival.tries() }
+
+  pub live tries_to_beat = if @is_second and @second_rival is some(second) {
+    second.tries()
+  } else {
+    @rival.tries()
+  }
 
   pub live is_replaying = @showing is not none
   pub live notebook = @showing?.before else @saved.notebook
@@ -45,8 +50,14 @@ pub helper play(number: Number) {
   pub live replay_cost = @notebook.cost_to_replay(@routine)
   pub live answer_cost = @notebook.cost_to_submit(@routine)
   pub live can_halve = @routine.size() >= 2
-  pub live can_replay = @routine != Routine.empty() and @outcome != :impossible and @notebook.may_watch(@routine)
-  pub live can_answer = @can_replay and @outcome != :stands and not @notebook.is_old_news(@routine) and not @is_replaying
+
+  pub live can_replay =
+    @routine != Routine.empty() and @outcome != :impossible and @notebook.may_watch(@routine)
+
+  pub live can_answer = @can_replay
+    and @outcome != :stands
+    and not @notebook.is_old_news(@routine)
+    and not @is_replaying
 
   pub live seen = if @showing is some(showing) {
     events(@story.morning, @routine)[..showing.steps_done].list()
@@ -73,7 +84,8 @@ pub helper play(number: Number) {
   tested claim if @routine != Routine.whole()
       and @saved.notebook.earlier.all(trial => trial.routine != @routine)
       and @saved.notebook.trials.all(trial => trial.routine != @routine) {
-    (@saved.notebook.is_old_news(@routine) or (@scene.pose == :standing and @report.tone is :neutral | :refused))
+    (@saved.notebook.is_old_news(@routine)
+        or (@scene.pose == :standing and @report.tone is :neutral | :refused))
       and @seen.is_empty()
       and @refusal is none
       and not @is_replaying

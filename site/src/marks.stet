@@ -36,7 +36,9 @@ pub fn at(notebook: Notebook, routine: Routine, seen: [Event], position: Positio
   if reaction == :stolen { return :stolen }
   if notebook.entry(routine)?.does_sit != true { return :unmarked }
   cut = routine.without(position)
-  if notebook.entry(cut) is some(trial) { return if trial.does_sit { :spare } else { :matters } }
+  if notebook.entry(cut) is some(trial) {
+    return if trial.does_sit { :spare } else { :matters }
+  }
 
   // Nearly every step of old news could go, which says nothing about her other grudge.
   if notebook.is_old_news(cut) and not notebook.is_old_news(routine) { :spare } else { :unmarked }

@@ -119,6 +119,13 @@ pub fn Notebook.entry(self, routine: Routine) -> Trial? {
 // The steps that complete the known grudge, if this routine is old news.
 pub fn Notebook.old_news(self, routine: Routine) -> List<Position>? {
   claim (result is not none) == repeats(@morning, @known_grudge, routine)
+  claim if result is some(named) and @known_grudge is some(known) {
+    any places: List<Int> {
+      temper.offends_at(known, routine.steps(@morning.schedule), places)
+        and named.size == places.size
+        and every i, place in places { routine.positions().get(place) == named[i] }
+    }
+  }
 
   grudge = try @known_grudge
   if not @morning.allows(routine) { return none }
@@ -328,7 +335,14 @@ pub fn Notebook.shortest_sit(self) -> Routine? {
   }
 
   var shortest: Routine? = if @is_old_news(Routine.whole()) { none } else { Routine.whole() }
-  for trial in @earlier + @trials {
+  all = @earlier + @trials
+  for done, trial in all {
+    invariant every routine: Routine {
+      if @saw_new_sit(routine) and is_seen([], all[..done], routine) {
+        shortest is some(best) and best.size() <= routine.size()
+      }
+    }
+
     if not trial.does_sit or @is_old_news(trial.routine) { continue }
     if shortest is some(best) and best.size() <= trial.routine.size() { continue }
     shortest = trial.routine

@@ -49,7 +49,9 @@ pub fn Save.second_search(self, morning: Morning) -> Notebook? {
 pub fn Save.second_score(self, morning: Morning) -> Score? {
   claim if result is some(both) {
     @second_notebook(morning) is some(won)
+      and @second_search(morning) is some(rival)
       and both.player.tries == won.trials.size
+      and both.search.tries == rival.trials.size
       and won.answer is some(answer)
       and @is_other_answer(morning, answer)
   }
@@ -186,6 +188,10 @@ pub fn Save.submit(edit self, morning: Morning, routine: Routine, quote: Quote) 
   claim @round(morning) == (old self).round(morning)
   claim keeps_score(old self, self, morning)
   claim keeps_second(old self, self, morning)
+  claim if result is not none and quote.round == :second {
+    (@second_score(morning) is not none) == @is_other_answer(morning, routine)
+  }
+
   claim if result is some(receipt) { 0 <= receipt.cost <= quote.tries }
 
   if quote.round != @round(morning) { return none }

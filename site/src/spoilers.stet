@@ -26,6 +26,7 @@ pub proof fn grudges_stay_hidden(
 
   // The buttons, the words and the pose.
   claim notebook.known(routine) == other.known(routine)
+  claim notebook.is_old_news(routine) == other.is_old_news(routine)
   claim notebook.may_watch(routine) == other.may_watch(routine)
   claim notebook.cost_to_submit(routine) == other.cost_to_submit(routine)
   claim report.of_routine(story, notebook, routine)

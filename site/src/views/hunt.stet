@@ -38,7 +38,9 @@ pub view Hunt(game: play, number: Number) {
 // The steps have no numbers, since any card that has the same step will do.
 view Known(game: play, grudge: Grudge) {
   <section class="known" aria-label="Second hunt" tabindex="-1" autofocus>
-    <p><span class="badge primary">"Second hunt"</span> " Find her other grudge. You know this one:"</p>
+    <p>
+      <span class="badge primary">"Second hunt"</span> " Find her other grudge. You know this one:"
+    </p>
     <ol>
       for i, step in grudge key i {
         <li>

@@ -60,7 +60,11 @@ view Day(number: Number, is_current: Bool, current_prizes: Prizes) {
 
 fn label(name: Str, prizes: Prizes) -> Text {
   tassels = (prizes.score?.tassels() else 0).with_noun("tassel", "tassels")
-  if prizes.rosette is some(rosette) { "{name}, {tassels} and a {rosette.label}" } else { "{name}, {tassels}" }
+  if prizes.rosette is some(rosette) {
+    "{name}, {tassels} and a {rosette.label}"
+  } else {
+    "{name}, {tassels}"
+  }
 }
 
 view Badges(prizes: Prizes) {

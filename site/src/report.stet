@@ -106,4 +106,4 @@ fn gaps(schedule: Schedule, routine: Routine) -> Text {
   if stranded.size == 1 { reason } else { "{reason} {others} stuck too." }
 }
 
-fn step_name(schedule: Schedule, at: Position) -> Text { "“{schedule[at].label}” ({at + 1})" }
+pub fn step_name(schedule: Schedule, at: Position) -> Text { "“{schedule[at].label}” ({at + 1})" }

@@ -57,6 +57,9 @@ pub fn is_second_hunt(tab: BrowserTab) -> Bool { tab.texts(css("main .badge")) =
 
 pub const offer = "Find her other grudge"
 
+// The lines under "How the morning went".
+pub fn recap_lines(tab: BrowserTab) -> List<Text> { tab.texts(css(".recap li")) }
+
 pub fn challenge(tab: BrowserTab) -> Text {
   tab.click("Copy a challenge")
   tab.copied() else ""

@@ -21,6 +21,9 @@ h3 { margin: 0; font: 700 1.2rem var(--font-heading); }
 .offer p { flex: 1 1 12rem; margin: 0; }
 .withheld { display: block; margin-top: 10px; font-size: 0.85rem; }
 
+.recap p, .recap ul { margin: 6px 0 0; }
+.recap p { color: var(--faint); }
+
 .scores {
   display: grid;
   grid-template-columns: repeat(auto-fit, minmax(min(100%, 19rem), 1fr));
@@ -39,6 +42,6 @@ h3 { margin: 0; font: 700 1.2rem var(--font-heading); }
 .badge-art { flex: none; width: 26px; }
 
 @media print {
-  .actions, .offer, .scores { display: none; }
+  .actions, .offer, .recap, .scores { display: none; }
   .other { break-inside: avoid; }
 }

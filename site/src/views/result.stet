@@ -6,6 +6,7 @@ import ../art/tassel { TasselBadge }
 import ../comic
 import ../game { play }
 import ../library { Number }
+import ../recap
 import ../routine { Routine }
 import ../score { Effort, Score, Tassel }
 import ./strip { Strip }
@@ -46,6 +47,7 @@ pub view Result(game: play, number: Number, answer: Routine, round: Score, score
     </header>
     if not game.is_practice { <Offer game={game}/> }
     <Strip comic={comic.tell(game.story, answer)} llama={game.story.llama}/>
+    <Recap game={game}/>
     <div class="scores">
       <Award score={score} is_practice={game.is_practice}/>
       <Side name={if game.is_practice { "You, in practice" } else { "You" }} effort={round.player}>
@@ -64,6 +66,25 @@ pub view Result(game: play, number: Number, answer: Routine, round: Score, score
     </div>
     if game.is_second { <OtherGrudge game={game}/> }
   </main>
+}
+
+// Any line, or the lack of one, can tell of her other grudge, so an open second hunt gets none.
+view Recap(game: play) {
+  morning = game.story.morning
+
+  <section class="recap" aria-labelledby="recap-title">
+    <h3 id="recap-title">"How the morning went"</h3>
+    if game.is_second_open {
+      <p>
+        "This could give her other grudge away, so it's hidden until the second hunt is won or "
+        "given up."
+      </p>
+    } else {
+      <ul>
+        for line in recap.lines(morning) { <li>{line.text(morning.schedule)}</li> }
+      </ul>
+    }
+  </section>
 }
 
 // The second hunt's comic and prize, once it's won.

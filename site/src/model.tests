@@ -3,8 +3,8 @@
 import random { Rng }
 import test_tabs { BrowserTab, css, open_tab }
 import ./driver {
-  click_step, detail, headline, keep_only, is_practice, is_second_hunt, kept, marks, offer, replay,
-  tries,
+  click_step, detail, headline, keep_only, is_practice, is_second_hunt, kept, marks, offer,
+  recap_lines, replay, tries,
 }
 
 with test_tabs
@@ -208,6 +208,12 @@ fn expect_hunt(tab: BrowserTab, model: Model, routine: List<Int>, was_refused: B
   expect tab.texts(css("#answer-cost")).join("") == answer_cost
 }
 
+const how_it_went: List<Text> = [
+  "“Offer an apple” ({apple}) made up for “Trim her toenails” ({toenails}).",
+  "The goat took “Offer a carrot” ({carrot}).",
+  "She made up her mind at “Perch the hen” ({hen}).",
+]
+
 fn expect_result(tab: BrowserTab, model: Model, answer: [Int], score: Score) {
   effort = "{model.tried.size} tries, to get down to {answer.size} steps"
   expect tab.texts(css(".effort p")) == [effort, "18 tries, to get down to 2 steps"]
@@ -221,6 +227,9 @@ fn expect_result(tab: BrowserTab, model: Model, answer: [Int], score: Score) {
 
   expect tab.texts(css(".caption")).filter_map(text => text.cut('.').0.to_int()) == answer
   expect tab.has_text(css(".moral"), if answer.has(hen) { "chicken" } else { "pedicure" })
+
+  // Friday's scored result always leaves a second hunt open.
+  expect recap_lines(tab) == if model.is_practice() { how_it_went } else { [] }
 }
 
 // A cause or two, with other steps thrown in.
@@ -362,5 +371,6 @@ fn expect_both_comics(tabs: [BrowserTab], model: Model, answer: [Int]) {
       == [score.tries, 18, model.tried.size, search_tries]
     expect tab.count(css("nav .earned")) == score.tassels() and tab.count(css("nav .rosette")) == 1
     expect tab.count(css("nav .gold")) == Int(model.tried.size < search_tries)
+    expect recap_lines(tab) == how_it_went
   }
 }

@@ -49,6 +49,25 @@ pub spec fn she_hums(grudges: [Grudge], steps: [Step], at: Int) -> Bool {
     and not completes_any(grudges, steps[..at])
 }
 
+// The step here could be the next to count toward the grudge, after those in the first `done`
+// places.
+spec fn could_count(grudge: Grudge, steps: [Step], places: [Int], done: Int, at: Int) -> Bool {
+  0 <= at < steps.size
+    and steps[at] == grudge[done]
+    and (done == 0 or places[done - 1] < at)
+    and every later in at..steps.size { not she_eats(steps, later) }
+}
+
+// These places hold all that counts toward an unfinished grudge, and each is the first that could.
+pub spec fn counts_so_far(grudge: Grudge, steps: [Step], places: [Int]) -> Bool {
+  places.size < grudge.size
+    and (every i, place in places {
+      could_count(grudge, steps, places, i, place)
+        and every at in 0..place { not could_count(grudge, steps, places, i, at) }
+    })
+    and every at in 0..steps.size { not could_count(grudge, steps, places, places.size, at) }
+}
+
 pub fn is_stolen(steps: [Step], at: Size) -> Bool {
   require at < steps.size
   claim result == goat_takes(steps, at)
@@ -73,6 +92,7 @@ pub fn slights(grudge: Grudge, steps: [Step]) -> List<Int> {
   }
 
   claim if result.size != grudge.size { result.is_empty() == not has_begun(grudge, steps) }
+  claim if result.size != grudge.size { counts_so_far(grudge, steps, result) }
 
   var held = List<Int>()
   for at, step in steps {

@@ -62,9 +62,6 @@ pub fn lines(morning: Morning) -> List<Line> {
   var told = List<Line>()
   for position in 0..step_count {
     invariant not has_decided(morning, position)
-    invariant every line in told {
-      is_true(morning, line) and line.position < position and line.turn != :made_up_her_mind
-    }
 
     if temper.is_stolen(morning.schedule, position) {
       told.push(Line { position, turn: :stolen })

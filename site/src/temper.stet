@@ -96,6 +96,7 @@ pub fn slights(grudge: Grudge, steps: [Step]) -> List<Int> {
 
   var held = List<Int>()
   for at, step in steps {
+    // She's holding the start of the grudge, in order, and has eaten no treat since it began.
     invariant held.size < grudge.size
     invariant every i, place in held { 0 <= place < at and steps[place] == grudge[i] }
     invariant every i in 0..held.size {

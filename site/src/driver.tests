@@ -57,6 +57,15 @@ pub fn is_second_hunt(tab: BrowserTab) -> Bool { tab.texts(css("main .badge")) =
 
 pub const offer = "Find her other grudge"
 
+pub fn efforts(tab: BrowserTab) -> List<Text> { tab.texts(css(".effort p")) }
+
+pub fn search_rows(tab: BrowserTab) -> Int { tab.count(css(".effort:nth-child(3) .trial")) }
+
+// The steps' numbers in each comic, one comic after the other.
+pub fn panels(tab: BrowserTab) -> List<Int> {
+  tab.texts(css(".caption")).filter_map(text => text.cut('.').0.to_int())
+}
+
 // The lines under "How the morning went".
 pub fn recap_lines(tab: BrowserTab) -> List<Text> { tab.texts(css(".recap li")) }
 

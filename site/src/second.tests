@@ -1,8 +1,9 @@
 // The hunt for her other grudge.
 import test_tabs { BrowserTab, css, open_tab, wait }
 import ./driver {
-  answer, begin_practice, challenge, click_step, detail, headline, is_practice, is_second_hunt,
-  keep_only, kept, marks, offer, open_friday_saved_as, question, replay, says_turned_away, tries,
+  answer, begin_practice, challenge, click_step, detail, efforts, headline, is_practice,
+  is_second_hunt, keep_only, kept, marks, offer, open_friday_saved_as, panels, question, replay,
+  says_turned_away, search_rows, tries,
 }
 
 with test_tabs
@@ -20,15 +21,6 @@ fn hunt_again(morning: Int, first_answer: [Int]) -> BrowserTab {
 }
 
 fn answer_cost(tab: BrowserTab) -> Text { tab.texts(css("#answer-cost")).join("") }
-
-fn efforts(tab: BrowserTab) -> List<Text> { tab.texts(css(".effort p")) }
-
-fn search_rows(tab: BrowserTab) -> Int { tab.count(css(".effort:nth-child(3) .trial")) }
-
-// The steps' numbers in each comic, one comic after the other.
-fn panels(tab: BrowserTab) -> List<Int> {
-  tab.texts(css(".caption")).filter_map(text => text.cut('.').0.to_int())
-}
 
 test "the offer hides the search's rows, and leads to a board that shows the known grudge" {
   tab = open_tab("/?morning=5")

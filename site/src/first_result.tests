@@ -63,3 +63,74 @@ test "a practice result leads to the first result, and back" {
   expect panels(tab) == [9, 20, 27] and is_practice(tab)
   expect tab.is_focused(css("h2", text: "Why Inés sat"))
 }
+
+// How the scored play ended, before Start over.
+type Ending = no_other | offered | begun | won
+
+table last_word(ending: Ending) -> Str {
+  :no_other          => "There's no other grudge to find."
+  :offered or :begun => "You gave up the second hunt."
+  :won               => "You found both of her grudges, and earned a gold rosette."
+}
+
+fn play_to(ending: Ending) -> BrowserTab {
+  tab = open_tab(if ending == :no_other { "/?morning=3" } else { "/?morning=5" })
+  answer(tab, if ending == :no_other { [2, 4, 7] } else { [3, 17] })
+  if ending is :begun | :won {
+    tab.click(offer)
+    answer(tab, if ending == :won { [9, 11, 13, 21, 25] } else { [1] })
+  }
+
+  if ending == :begun { tab.click("First result") }
+  tab
+}
+
+// All that a result shows of what the player did and earned.
+fn earned(tab: BrowserTab) -> List<Text> {
+  tab.texts(css("hgroup, .strip, .award, .effort p, .effort:nth-child(2) .trial, .other"))
+}
+
+fn saves(tab: BrowserTab) -> List<Text?> {
+  tab.stored_keys(:local).map(key => tab.stored(:local, key))
+}
+
+// How far the practice round has got.
+type Practice = untouched | tried | refused | solved
+
+test "whatever is played after it, the scored result can be seen whole, in one tab and for nothing" {
+  set_time_limit(120s)
+  ending = each(Ending.no_other, :offered, :begun, :won)
+  practice = each(Practice.untouched, :tried, :refused, :solved)
+  tab = play_to(ending)
+  before = earned(tab)
+  begin_practice(tab)
+  if practice != :untouched { answer(tab, [1]) }
+  if practice == :tried { keep_only(tab, [1, 2]) }
+  if practice == :solved {
+    answer(tab, if ending == :no_other { [9, 20, 27] } else { [3, 17] })
+  }
+
+  other = open_tab(tab.address())
+  (round, other_round, saved) = (tab.screen(), other.screen(), saves(tab))
+
+  tab.click("First result")
+  for key in ["1", "r"] { tab.press(key) }
+  expect earned(tab) == before and tab.texts(css(".offer")) == [last_word(ending)]
+  expect recap_lines(tab).size == 3 and tab.count(css(".withheld")) == 0
+  expect other.screen() == other_round and saves(tab) == saved
+  tab.click("Back to practice")
+  expect tab.screen() == round and saves(tab) == saved
+}
+
+test "a look back ends when another tab gives the hunt up, and outlasts its moves in practice" {
+  tab = play_to(:begun)
+  other = open_tab("/?morning=5")
+  other.click("First result")
+  begin_practice(other)
+  expect is_practice(tab) and tries(tab) == 0
+  tab.click("First result")
+  answer(other, [1])
+  expect panels(tab) == [3, 17] and not is_practice(tab)
+  tab.click("Back to practice")
+  expect is_practice(tab) and tries(tab) == 1
+}

@@ -8,7 +8,8 @@ import ./notebook { Notebook }
 import ./progress { progress }
 import ./report { Refusal }
 import ./routine { Routine }
-import ./save { Consent }
+import ./save { Consent, Round }
+import ./score
 import ./staging
 
 // A replay that's being acted out. Its try is paid for before it starts, so the page goes on
@@ -20,12 +21,10 @@ pub helper play(number: Number) {
   pub live story = @saved.story
   pub live rival = @saved.rival
   pub live final_score = @saved.final_score  // The score that counts, even in practice.
-  pub live told = @saved.told
-  pub live told_score = @saved.told_score
+  pub live second_notebook = @saved.second_notebook
   pub live second_rival = @saved.second_rival
   pub live second_score = @saved.second_score
   pub live prizes = @saved.prizes
-  pub live is_practice = @saved.round == :practice
   pub live is_second = @saved.round == :second
   pub live is_second_open = @saved.is_second_open
 
@@ -33,10 +32,17 @@ pub helper play(number: Number) {
   var showing: Showing? = none
   pub var refusal: Refusal? = none  // Why the chosen routine was turned down as an answer.
   var was_turned_away = false  // Whether the last move came too late for a change in another tab.
-  var is_looking_back = false  // Whether this tab has left the second hunt for the first result.
+  var left_round: Round? = none  // The round that this tab has left for the first result.
   pub var has_just_won = false  // Whether this tab gave the answer that won the second hunt.
 
-  pub live is_hunting = @notebook.answer is none and not (@is_second and @is_looking_back)
+  live is_looking_back = @left_round == @saved.round
+  pub live is_hunting = @notebook.answer is none and not @is_looking_back
+  pub live shows_practice = @saved.round == :practice and not @is_looking_back
+  pub live has_left_practice = @saved.round == :practice and @is_looking_back
+
+  // The hunt that the result begins with.
+  pub live told = if @shows_practice { @saved.notebook } else { @saved.scored }
+  pub live told_score = score.score(@told, @rival)
 
   pub live tries_to_beat = if @is_second and @second_rival is some(second) {
     second.tries()
@@ -138,20 +144,23 @@ pub helper play(number: Number) {
     was_begun = @is_second
     @was_turned_away = not @saved.take_offer()
     if @was_turned_away { return }
-    @is_looking_back = false
-    if not was_begun { choose(Routine.whole()) }
+    resume()
+    choose(if was_begun { @routine } else { Routine.whole() })
   }
 
   pub fn look_back() {
-    choose(@routine)
-    @is_looking_back = true
+    skip_replay()
+    @has_just_won = false
+    @left_round = @saved.round
   }
+
+  pub fn resume() { @left_round = none }
 
   pub action start_over() {
     skip if running
 
     // The round is noted before the question, since another tab could replace it meanwhile.
-    asked: Consent = if @is_practice {
+    asked: Consent = if @saved.round == :practice {
       :erase(@saved.notebook)
     } else if @is_second_open {
       :give_up
@@ -181,7 +190,9 @@ pub helper play(number: Number) {
 
     if not is_agreed { return }
     @was_turned_away = not @saved.start_over(asked)
-    if not @was_turned_away { choose(Routine.whole()) }
+    if @was_turned_away { return }
+    resume()
+    choose(Routine.whole())
   }
 
   // Only a toast that has a button can be taken back, by stopping the task that waits for it.

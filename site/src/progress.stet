@@ -18,13 +18,10 @@ pub helper progress(number: Number, on.outside_change) {
   pub live round = @saved.value.round(@story.morning)
   pub live notebook = @saved.value.notebook(@story.morning)
   pub live rival = search(@story.morning)
-  live scored = @saved.value.scored_notebook(@story.morning)
+  pub live scored = @saved.value.scored_notebook(@story.morning)
   pub live final_score = score.score(@scored, @rival)
 
-  // The hunt that the result begins with.
-  pub live told = if @round == :practice { @notebook } else { @scored }
-  pub live told_score = score.score(@told, @rival)
-
+  pub live second_notebook = @saved.value.second_notebook(@story.morning)
   pub live second_rival = @saved.value.second_search(@story.morning)
   pub live second_score = @saved.value.second_score(@story.morning)
   pub live is_second_open = @saved.value.is_second_open(@story.morning)

@@ -33,7 +33,8 @@ pub view Help(on.close) {
     <p>"An automatic search has solved the same morning. Can you do it in fewer tries?"</p>
     <p>
       "Your first accepted answer is the morning's score, with every try until then. After that, "
-      "Start over begins a practice round, which keeps your score and earns no tassels."
+      "Start over begins a practice round, which keeps your score and earns no tassels. "
+      "First result shows the scored one again, for free."
     </p>
     <p>
       "If there's another grudge to find, your result offers a second hunt. Whatever completes the "

@@ -2,6 +2,8 @@
 .watching, .choosing { display: grid; gap: 14px; }
 .gossip a { white-space: nowrap; }
 .gossip, .practice { margin: 0; font-size: 0.95rem; line-height: 1.35; }
+.practice { display: flex; flex-wrap: wrap; align-items: center; gap: 4px 10px; }
+.practice p { flex: 1 1 9rem; margin: 0; }
 
 .known {
   display: grid;

@@ -22,11 +22,14 @@ pub view Hunt(game: play, number: Number) {
           <a href="?morning={library.after(number)}">"Meet another stray"</a>
         }
       </p>
-      if game.is_practice {
-        <p class="practice">
-          <span class="badge primary">"Practice"</span>
-          " This round earns no tassels, and your score is kept."
-        </p>
+      if game.shows_practice {
+        <div class="practice">
+          <p>
+            <span class="badge primary">"Practice"</span>
+            " This round earns no tassels, and your score is kept."
+          </p>
+          <button class="small" on.click={game.look_back()}>"First result"</button>
+        </div>
       }
       if game.notebook.known_grudge is some(grudge) { <Known game={game} grudge={grudge}/> }
       <Board game={game}/>

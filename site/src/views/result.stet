@@ -33,24 +33,29 @@ pub view Result(game: play, number: Number, answer: Routine, round: Score, score
       <hgroup>
         <h2 tabindex="-1" autofocus={not game.has_just_won}>"Why {game.story.llama} sat"</h2>
         <p>
-          if game.is_practice { <span class="badge primary">"Practice"</span> " " }
+          if game.shows_practice { <span class="badge primary">"Practice"</span> " " }
           "Thirty steps came down to {round.player.steps}. "
-          if game.is_practice { "This round earns no tassels." } else { {score.headline()} }
+          if game.shows_practice { "This round earns no tassels." } else { {score.headline()} }
         </p>
       </hgroup>
       <div class="actions">
-        <button class="ghost" on.click={game.start_over()}>"Start over"</button>
+        if game.has_left_practice {
+          <button class="ghost" on.click={game.resume()}>"Back to practice"</button>
+        } else {
+          <button class="ghost" on.click={game.start_over()}>"Start over"</button>
+        }
+        if game.shows_practice { <button on.click={game.look_back()}>"First result"</button> }
         <button class="wide-only" on.click={Window.print()}>"Print"</button>
         <button on.click={copy_challenge()}>"Copy a challenge"</button>
         <a class="button primary" href="?morning={library.after(number)}">"Next llama"</a>
       </div>
     </header>
-    if not game.is_practice { <Offer game={game}/> }
+    if not game.shows_practice { <Offer game={game}/> }
     <Strip comic={comic.tell(game.story, answer)} llama={game.story.llama}/>
     <Recap game={game}/>
     <div class="scores">
-      <Award score={score} is_practice={game.is_practice}/>
-      <Side name={if game.is_practice { "You, in practice" } else { "You" }} effort={round.player}>
+      <Award score={score} is_practice={game.shows_practice}/>
+      <Side name={if game.shows_practice { "You, in practice" } else { "You" }} effort={round.player}>
         <Trail notebook={game.told}/>
       </Side>
       <Side name="The search" effort={round.search}>
@@ -64,7 +69,7 @@ pub view Result(game: play, number: Number, answer: Routine, round: Score, score
         }
       </Side>
     </div>
-    if game.is_second { <OtherGrudge game={game}/> }
+    if not game.shows_practice { <OtherGrudge game={game}/> }
   </main>
 }
 
@@ -90,7 +95,8 @@ view Recap(game: play) {
 // The second hunt's comic and prize, once it's won.
 view OtherGrudge(game: play) {
   score = game.second_score else return
-  answer = game.notebook.answer else return
+  notebook = game.second_notebook else return
+  answer = notebook.answer else return
   rival = game.second_rival else return
 
   <section class="other" aria-labelledby="other-title">
@@ -108,7 +114,7 @@ view OtherGrudge(game: play) {
           "of your tries."
         </p>
       </section>
-      <Side name="You" effort={score.player}><Trail notebook={game.notebook}/></Side>
+      <Side name="You" effort={score.player}><Trail notebook={notebook}/></Side>
       <Side name="The search" effort={score.search}><Trail notebook={rival}/></Side>
     </div>
   </section>
@@ -127,6 +133,8 @@ view Offer(game: play) {
       <button class="primary" on.click={game.take_offer()}>"Find her other grudge"</button>
     } else if game.second_score is some(won) {
       <p>"You found both of her grudges, and earned a {won.rosette().label}."</p>
+    } else if game.second_rival is not none {
+      <p>"You gave up the second hunt."</p>
     } else {
       <p>"There's no other grudge to find."</p>
     }

@@ -16,7 +16,7 @@ pub view Logbook(game: play) {
   <section class="logbook" aria-labelledby="logbook-title">
     <header>
       <h2 id="logbook-title">"Notebook"</h2>
-      if game.is_practice {
+      if game.shows_practice {
         <button
           class="small ghost"
           disabled={game.notebook.tries() == 0}

@@ -1,6 +1,6 @@
 // The words that say how a replay or an answer went have to be seen.
 import test_tabs { BrowserTab, css, open_blank_tab, wait }
-import ../driver { card, click_step, detail, headline }
+import ../driver { card, click_step, detail, headline, open_friday_saved_as }
 
 with test_tabs
 
@@ -15,6 +15,11 @@ fn open_wednesday(width: Int, height: Int, is_motion_reduced: Bool) -> BrowserTa
 }
 
 fn page_top(tab: BrowserTab) -> F64 { tab.bounding_box(css(".page")).y }
+
+fn scroll(tab: BrowserTab, pixels: F64) {
+  tab.scroll_by(css("html"), 0.0, pixels)
+  wait(1s)
+}
 
 // Pointing fails if something else is on top.
 fn expect_in_sight(tab: BrowserTab, window_height: Int) {
@@ -46,4 +51,62 @@ test "on a sideways phone, an ending and a refusal come into sight" {
   expect headline(tab) == "That's not the answer yet."
   expect detail(tab).starts_with("She still sits without “Brush her back” (1).")
   expect_in_sight(tab, height)
+}
+
+// Every way to hear how a routine went. These use keys, which work however the page is scrolled.
+type Telling = watched | skipped | cut_short | refused
+
+fn hear(tab: BrowserTab, telling: Telling) {
+  tab.press(if telling == :refused { "enter" } else { "r" })
+  match telling {
+    :watched => wait(10s)
+    :skipped => tab.press("r")
+    :cut_short => tab.store(:local, friday_key, "{tab.stored(:local, friday_key) else ""} ")
+    :refused => {}
+  }
+}
+
+const friday_key = "llama.morning.5"
+
+// The sizes are the corners of each layout. The second hunt has the most above the cards, and a
+// long notebook lets the buttons scroll up to where the words are.
+test "on any screen, and however it's scrolled, the words come into sight" {
+  set_time_limit(120s)
+  (width, height) = each((320, 320), (320, 560), (860, 320), (860, 560), (861, 320), (1920, 320))
+  misses = List.filled_by(20, i => "[{i % 4},{4 + i / 4}]").join(",")
+  tab = open_friday_saved_as(`{"answer":[2,16],"second":{"tries":[` + misses + `]}}`)
+  tab.resize(width, height)
+  for telling in Telling.all {
+    for place in 0..3 {
+      tab.focus("Give as answer")
+      scroll(tab, [-5000.0, 5000.0, 0.0][place])
+      if place == 2 { scroll(tab, tab.bounding_box(css(".controls")).y - 20.0) }
+      hear(tab, telling)
+      expect (headline(tab) == "That's not the answer yet.") == (telling == :refused)
+      expect headline(tab) != "Replaying the morning…"
+      expect_in_sight(tab, height)
+    }
+  }
+}
+
+// Leaving out the saddle cuts the replay short, and makes for the longest report.
+test "the page stays put when a card is chosen, or the words are already in sight" {
+  set_time_limit(120s)
+  (width, height) = each((320, 320), (375, 667), (568, 320), (860, 560), (861, 320), (1280, 800))
+  tab = open_blank_tab()
+  tab.resize(width, height)
+  tab.visit("/?morning=2")
+  tab.focus(card(15))
+  scroll(tab, tab.bounding_box(card(15)).y - 20.0)
+  top = page_top(tab)
+  tab.press("r")
+  for _ in 0..2 {
+    tab.press("space")
+    wait(10s)
+    expect page_top(tab) == top
+  }
+
+  if height < 560 { return }
+  hear(tab, :watched)
+  expect page_top(tab) == top
 }

@@ -34,6 +34,6 @@ button:not(.plain, .primary, .ghost, .danger) { border: var(--line); background:
 
 /* Here the stage stays in view too (stage.css), and is as high as its report or its picture. */
 @media (max-width: 860px) and (min-height: 560px) {
-  :root { scroll-padding-top: max(12rem, 31vw + 1rem); }
+  :root { --stage-room: max(12rem, 31vw + 1rem); scroll-padding-top: var(--stage-room); }
 }
 

@@ -16,8 +16,11 @@ import ./staging
 // showing the notebook from `before`, which doesn't give away the ending.
 data Showing { before: Notebook, steps_done: Int = 0 }
 
+// The element that has the report's words.
+pub const report_id = "report"
+
 pub helper play(number: Number) {
-  live saved = progress(number, on.outside_change: choose(@routine))
+  live saved = progress(number, on.outside_change: catch_up())
   pub live story = @saved.story
   pub live rival = @saved.rival
   pub live final_score = @saved.final_score  // The score that counts, even in practice.
@@ -98,8 +101,13 @@ pub helper play(number: Number) {
   }
 
   pub fn choose(routine: Routine) {
-    skip_replay()
+    drop_replay()
     @routine = routine
+    @refusal = none
+  }
+
+  fn catch_up() {
+    if @is_replaying { end_replay() }
     @refusal = none
   }
 
@@ -108,7 +116,7 @@ pub helper play(number: Number) {
     if not @is_hunting { return }
     (first, second) = @routine.halves()
     match shortcut {
-      :replay => if @is_replaying { skip_replay() } else { replay() }
+      :replay => if @is_replaying { end_replay() } else { replay() }
       :all => choose(Routine.whole())
       :nothing => choose(Routine.empty())
       :first_half => if @can_halve { choose(first) }
@@ -123,7 +131,11 @@ pub helper play(number: Number) {
     before = @saved.notebook
     @was_turned_away = not @saved.replay(@routine, @replay_cost)
     if @was_turned_away { return }
-    if not Window.matches_media("(prefers-reduced-motion: reduce)") { act_out(before) }
+    if Window.matches_media("(prefers-reduced-motion: reduce)") {
+      show_report()
+    } else {
+      act_out(before)
+    }
   }
 
   pub fn answer() {
@@ -138,6 +150,8 @@ pub helper play(number: Number) {
       :stands => Refusal { spare: none, cost: receipt.cost }
       :accepted | :impossible | :old_news => none
     }
+
+    if @refusal is not none { show_report() }
   }
 
   pub fn take_offer() {
@@ -149,7 +163,7 @@ pub helper play(number: Number) {
   }
 
   pub fn look_back() {
-    skip_replay()
+    drop_replay()
     @has_just_won = false
     @left_round = @saved.round
   }
@@ -204,7 +218,15 @@ pub helper play(number: Number) {
     @was_turned_away = false
   }
 
-  fn skip_replay() {
+  fn show_report() { Window.scroll_into_view(report_id) }
+
+  fn end_replay() {
+    drop_replay()
+    show_report()
+  }
+
+  // For when the player has moved on, so it leaves the page where it is.
+  fn drop_replay() {
     act_out.stop()
     @showing = none
   }
@@ -221,5 +243,6 @@ pub helper play(number: Number) {
     }
 
     @showing = none
+    show_report()
   }
 }

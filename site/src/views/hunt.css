@@ -1,5 +1,6 @@
 .hunt { display: grid; grid-template-columns: minmax(0, 5fr) minmax(0, 7fr); gap: 24px; align-items: start; }
 .watching, .choosing { display: grid; gap: 14px; }
+.watching { overflow-anchor: none; } /* The page mustn't scroll along with the notebook. */
 .gossip a { white-space: nowrap; }
 .gossip, .practice { margin: 0; font-size: 0.95rem; line-height: 1.35; }
 .practice { display: flex; flex-wrap: wrap; align-items: center; gap: 4px 10px; }

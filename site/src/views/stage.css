@@ -8,7 +8,7 @@
 
 .yard { display: block; background: var(--sky); width: 100%; height: clamp(200px, 38vh, 340px); }
 
-/* It's as high as its longest message, so that nothing moves as the message changes. */
+/* It's as high as its longest message, so that nothing moves or scrolls as the message changes. */
 .report { min-height: 7.8rem; padding: 10px 14px; border-top: var(--line); }
 .report h2 { margin: 0 0 2px; font-size: 1.1rem; line-height: 1.3; }
 .report p { margin: 0; font-size: 0.9rem; line-height: 1.35; }
@@ -20,19 +20,27 @@
 .mends { display: flex; flex-wrap: wrap; gap: 6px; margin-top: 6px; }
 
 @media (max-width: 860px) {
-  .stage { display: grid; grid-template-columns: 42% minmax(0, 1fr); }
+  .stage { display: grid; grid-template-columns: min(42%, 100% - 21rem) minmax(0, 1fr); }
   .yard { height: 100%; }
   .report { min-height: 9.6rem; padding: 8px 10px; border-top: 0; border-left: var(--line); }
 }
 
 @media (max-width: 560px) {
+  .stage { grid-template-columns: 42% minmax(0, 1fr); }
   .report h2 { font-size: 0.92rem; line-height: 1.2; }
   .report p { font-size: 0.78rem; line-height: 1.25; }
   .mends { flex-wrap: nowrap; gap: 4px; }
   .mends button { flex: 1; min-width: 0; height: auto; padding: 3px 6px; font-size: 0.72rem; white-space: normal; }
 }
 
-/* She stays in sight while the cards scroll, if there's room for both. */
+@media (max-width: 400px) {
+  .report { min-height: 10.7rem; }
+}
+
+/* She stays in sight while the cards and the buttons scroll, if there's room for them all. */
 @media (max-width: 860px) and (min-height: 560px) {
-  .stage { position: sticky; z-index: 2; top: 4px; }
+  .stage { position: sticky; z-index: 3; top: 4px; }
+
+  /* The room that's kept for the stage mustn't make its own words count as out of sight. */
+  [role="status"] { scroll-margin-top: calc(-1 * var(--stage-room)); }
 }

@@ -1,13 +1,13 @@
 // The llama, and what has just happened to her.
 import ../art/scene { Yard }
-import ../game { play }
+import ../game { play, report_id }
 import ../needs
 
 pub view Stage(game: play) {
   <section class="stage {game.report.tone.name}" aria-label="The yard">
     <Yard class="yard" scene={game.scene} aria-label="{game.story.llama}, {game.scene.pose.name}"/>
     <div class="report">
-      <div role="status">
+      <div id={report_id} role="status">
         <h2>{game.report.headline}</h2>
         <p>{game.report.detail}</p>
       </div>

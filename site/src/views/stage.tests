@@ -1,6 +1,6 @@
 // The words that say how a replay or an answer went have to be seen.
 import test_tabs { BrowserTab, css, open_blank_tab, wait }
-import ../driver { card, click_step, detail, headline, open_friday_saved_as }
+import ../driver { card, click_step, detail, headline, open_friday_saved_as, scroll }
 
 with test_tabs
 
@@ -15,11 +15,6 @@ fn open_wednesday(width: Int, height: Int, is_motion_reduced: Bool) -> BrowserTa
 }
 
 fn page_top(tab: BrowserTab) -> F64 { tab.bounding_box(css(".page")).y }
-
-fn scroll(tab: BrowserTab, pixels: F64) {
-  tab.scroll_by(css("html"), 0.0, pixels)
-  wait(1s)
-}
 
 // Pointing fails if something else is on top.
 fn expect_in_sight(tab: BrowserTab, window_height: Int) {

@@ -32,10 +32,7 @@ pub fn says_unsaved(tab: BrowserTab) -> Bool {
   tab.is_visible("This morning isn't saved. Your latest moves will be lost when you leave it.")
 }
 
-pub fn scroll(tab: BrowserTab, pixels: F64) {
-  tab.scroll_by(css("html"), 0.0, pixels)
-  wait(1s)
-}
+pub fn scroll(tab: BrowserTab, pixels: F64) { tab.scroll_by(css("html"), 0.0, pixels) }
 
 // Replays what's kept, and watches it to the end.
 pub fn replay(tab: BrowserTab) {

@@ -1,6 +1,10 @@
 // What the page says when something has gone wrong, and where it says it.
+import random
 import test_tabs { BrowserTab, css, open_tab, wait }
-import ./driver { answer, keep_only, replay, says_unsaved, tries }
+import ./driver {
+  answer, keep_only, offer, open_friday_saved_as, replay, says_turned_away, says_unsaved, scroll,
+  tries,
+}
 
 with test_tabs
 
@@ -61,4 +65,95 @@ test "going Back while Start over is asking covers nothing, and erases nothing" 
   expect tab.screen().contains("This page changed before you could answer")
   expect_controls_uncovered(tab)
   expect tab.is_visible("Monday, 3 tassels")
+}
+
+const friday_key = "llama.morning.5"
+
+// Makes a move that's on the screen, or goes to another screen of the same morning.
+fn play(tab: BrowserTab, choice: Int) {
+  buttons = [offer, "First result", "Back to practice", "Start over"].filter(label => {
+    tab.is_visible(label) and tab.is_enabled(label)
+  })
+
+  if tab.is_visible("Replay") and (choice < 5 or buttons.is_empty()) {
+    if choice == 0 { tab.click("All") } else { keep_only(tab, [choice]) }
+    if choice < 3 { replay(tab) } else { answer(tab, cause_to_find(tab)) }
+    return
+  }
+
+  tab.click(buttons[choice % buttons.size])
+  if tab.count(css("dialog")) == 1 { tab.click(css("dialog :is(.primary, .danger)")) }
+}
+
+fn cause_to_find(tab: BrowserTab) -> List<Int> {
+  if tab.count(css(".known")) == 1 { [9, 11, 13, 21, 25] } else { [3, 17] }
+}
+
+fn saved_moves(tab: BrowserTab) -> Text { tab.stored(:local, friday_key) else `{"tries":[]}` }
+
+// The twin makes the same moves in a browser that always has room, so it has what should be saved.
+test "a board or a result says that it's unsaved exactly when a move would be lost" {
+  set_time_limit(120s)
+  seed = each(0..8)
+  var rng = random.new(seed)
+  (tab, twin) = (open_tab("/?morning=5"), open_tab("/?morning=5", browser: "twin"))
+  tab.set_storage_full(true)
+  for moves_made in 0..20 {
+    choice = if moves_made == 0 { seed } else { rng.below(8) }
+    for either in [tab, twin] { play(either, choice) }
+    expect says_unsaved(tab) == (saved_moves(tab) != saved_moves(twin)) and not says_unsaved(twin)
+    if rng.chance(0.3) { tab.set_storage_full(rng.chance(0.6)) }
+  }
+}
+
+// Everything that brings a notice to a board, or could.
+type Trouble = unsaved | turned_away | question_left | stray_unsaved | copied
+
+// The long notebook lets the buttons scroll right up the screen.
+fn open_in_trouble(trouble: Trouble, width: Int, height: Int) -> BrowserTab {
+  misses = List.filled_by(20, i => "[{i % 4},{4 + i / 4}]").join(",")
+  tab = open_friday_saved_as(`{"answer":[2,16],"practice":{"tries":[` + misses + `]}}`)
+  tab.resize(width, height)
+  match trouble {
+    :unsaved => {
+      tab.set_storage_full(true)
+      answer(tab, [1])
+      expect says_unsaved(tab)
+    }
+    :turned_away => {
+      tab.click("Try 1: stood after 2 steps")
+      tab.store(:local, friday_key, `{"tries":[` + misses + `]}`, is_heard: false)
+      tab.click("Replay")
+      expect says_turned_away(tab)
+    }
+    :question_left => {
+      tab.click("Monday, 0 tassels")
+      answer(tab, [10, 22])
+      tab.click("Start over")
+      tab.back()
+    }
+    :stray_unsaved => {
+      tab.set_storage_full(true)
+      tab.click("Strays")
+    }
+    :copied => {
+      tab.click("First result")
+      for _ in 0..3 { tab.click("Copy a challenge") }
+      tab.click("Back to practice")
+    }
+  }
+
+  tab
+}
+
+test "no notice covers the tries or the buttons, on any screen and however it's scrolled" {
+  set_time_limit(120s)
+  (width, height) = each((320, 320), (375, 667), (667, 375), (861, 320))
+  tab = open_in_trouble(Trouble.all[each(0..Trouble.all.size)], width, height)
+  expect_controls_uncovered(tab)
+  scroll(tab, -5000.0)
+  expect_controls_uncovered(tab)
+  scroll(tab, 5000.0)
+  scroll(tab, tab.bounding_box(css(".tries")).y - 30.0)
+  expect_controls_uncovered(tab)
 }

@@ -31,6 +31,8 @@ button:not(.plain, .primary, .ghost, .danger) { border: var(--line); background:
 
 /* The bars that stay in view mustn't cover a card that the keyboard moves to. */
 :root { scroll-padding-block: 1rem 5rem; }
+:root:has(.controls .unsaved) { scroll-padding-bottom: 8rem; }
+:root:has(.result .unsaved) { scroll-padding-top: 4rem; }
 
 /* Here the stage stays in view too (stage.css), and is as high as its report or its picture. */
 @media (max-width: 860px) and (min-height: 560px) {

@@ -1,3 +1,4 @@
+import notices { Notices }
 import router
 import site
 import widgets/dialog
@@ -60,6 +61,9 @@ view Morning(number: Number) {
   >
     <title>"{@game.story.title} · Why the Llama Sat"</title>
     <Masthead current={number} current_prizes={@game.prizes}/>
+    // Left to itself, Stet would show these over the tries and the buttons.
+    <Notices class="notices"/>
+    <Notices status class="notices"/>
     if not @game.is_hunting
         and @game.told.answer is some(answer)
         and @game.told_score is some(round)

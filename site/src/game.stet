@@ -28,6 +28,7 @@ pub helper play(number: Number) {
   pub live second_rival = @saved.second_rival
   pub live second_score = @saved.second_score
   pub live prizes = @saved.prizes
+  pub live is_unsaved = @saved.is_unsaved
   pub live is_second = @saved.round == :second
   pub live is_second_open = @saved.is_second_open
 

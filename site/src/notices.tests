@@ -8,8 +8,8 @@ import ./driver {
 
 with test_tabs
 
-// The page's own, Stet's, and the toasts.
-const any_notice = "[role=alert], .toast"
+// The page's own, Stet's, and the list of toasts, which may have more than it shows at once.
+const any_notice = "[role=alert], .toasts:has(.toast)"
 
 fn expect_uncovered(tab: BrowserTab, selector: Str) {
   if tab.count(css(any_notice)) == 0 { return }
@@ -71,11 +71,9 @@ const friday_key = "llama.morning.5"
 
 // Makes a move that's on the screen, or goes to another screen of the same morning.
 fn play(tab: BrowserTab, choice: Int) {
-  buttons = [offer, "First result", "Back to practice", "Start over"].filter(label => {
-    tab.is_visible(label) and tab.is_enabled(label)
-  })
-
-  if tab.is_visible("Replay") and (choice < 5 or buttons.is_empty()) {
+  buttons = tab.texts(css("main button:not(.plain):enabled"))
+    .filter(label => [offer, "First result", "Back to practice", "Start over"].has(label))
+  if tab.count(css(".hunt")) == 1 and (choice < 5 or buttons.is_empty()) {
     if choice == 0 { tab.click("All") } else { keep_only(tab, [choice]) }
     if choice < 3 { replay(tab) } else { answer(tab, cause_to_find(tab)) }
     return

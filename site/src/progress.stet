@@ -11,8 +11,15 @@ import ./search { search }
 
 // The number is read once, so a view that has one of these needs it as its key.
 pub helper progress(number: Number, on.outside_change) {
-  live saved =
-    storage.slot("llama.morning.{number}", Save {}, on.outside_change: on.outside_change())
+  live saved = storage.slot(
+    "llama.morning.{number}",
+    Save {},
+    shows_notice: false,
+    on.outside_change: on.outside_change(),
+  )
+
+  // Replaying the whole of a fresh morning can fail to save too, but leaves nothing to lose.
+  pub live is_unsaved = @saved.has_failed and @saved.value != Save {}
 
   pub live story = library.story(number)
   pub live round = @saved.value.round(@story.morning)

@@ -11,6 +11,8 @@
   background: var(--paper);
 }
 
+.controls :global(.unsaved) { grid-column: 1 / -1; }
+
 .tries { display: grid; min-width: 8.5rem; margin: 0; }
 .tries span { font: 700 1.5rem/1.1 var(--font-heading); font-variant-numeric: lining-nums; }
 .tries small { color: var(--faint); font-size: 0.8rem; }

@@ -1,9 +1,11 @@
 // The buttons that can cost a try. Each says beforehand what it will cost.
 import icons { Icon }
 import ../game { play }
+import ./unsaved { Unsaved }
 
 pub view Controls(game: play) {
   <div class="controls">
+    <Unsaved game={game}/>
     <p class="tries">
       <span>{game.notebook.tries().with_noun("try", "tries")}</span>
       <small>"The search took {game.tries_to_beat}"</small>

@@ -9,7 +9,7 @@ import ./help { Help }
 
 pub view Masthead(current: Number?, current_prizes: Prizes = Prizes {}) {
   var is_helping = false
-  live last_stray = storage.slot("llama.last-stray", library.first_stray)
+  live last_stray = storage.slot("llama.last-stray", library.first_stray, shows_notice: false)
   live is_stray = current is some(number) and library.is_stray(number)
 
   task remember_stray {

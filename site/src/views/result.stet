@@ -11,6 +11,7 @@ import ../routine { Routine }
 import ../score { Effort, Score, Tassel }
 import ./strip { Strip }
 import ./trials { Trail }
+import ./unsaved { Unsaved }
 
 // `round` measures the hunt that's just ended, and `score` is what counts. They differ in practice.
 pub view Result(game: play, number: Number, answer: Routine, round: Score, score: Score) {
@@ -29,6 +30,7 @@ pub view Result(game: play, number: Number, answer: Routine, round: Score, score
   }
 
   <main class="result">
+    <Unsaved game={game}/>
     <header>
       <hgroup>
         <h2 tabindex="-1" autofocus={not game.has_just_won}>"Why {game.story.llama} sat"</h2>

@@ -1,6 +1,6 @@
 // The words that say how a replay or an answer went have to be seen.
 import test_tabs { BrowserTab, css, open_blank_tab, wait }
-import ../driver { card, click_step, detail, headline, open_friday_saved_as, scroll }
+import ../driver { card, click_step, detail, headline, open_friday_saved_as, says_unsaved, scroll }
 
 with test_tabs
 
@@ -82,6 +82,15 @@ test "on any screen, and however it's scrolled, the words come into sight" {
       expect_in_sight(tab, height)
     }
   }
+}
+
+test "the warning that a morning isn't saved leaves the words in sight" {
+  tab = open_wednesday(320, 320, false)
+  tab.set_storage_full(true)
+  tab.press("1")
+  hear(tab, :skipped)
+  expect says_unsaved(tab)
+  expect_in_sight(tab, 320)
 }
 
 // Leaving out the saddle cuts the replay short, and makes for the longest report.

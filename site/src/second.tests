@@ -98,6 +98,28 @@ test "a treat that only keeps a routine from being old news is spare" {
   expect detail(tab) == "She still sits without “Offer an apple” (7). Checking took 1 try."
 }
 
+test "a free refusal only cites the notebook if that has the row" {
+  has_row = each(false, true)
+  tab = open_tab("/?morning=5")
+  if has_row {
+    click_step(tab, 7)
+    replay(tab)
+  }
+
+  answer(tab, toenails_and_socks)
+  for button in [offer, "Give as answer"] { tab.click(button) }
+  grounds = if has_row {
+    "Your notebook already showed that."
+  } else {
+    "That leaves the grudge you know, so checking took no try."
+  }
+
+  expect detail(tab) == "She still sits without “Offer an apple” (7). {grounds}" and tries(tab) == 0
+  click_step(tab, 30)
+  tab.click("Give as answer")
+  expect detail(tab) == "She still sits without “Offer an apple” (7). Checking took 1 try."
+}
+
 test "a look at the first result keeps the chosen steps, and no key spends a try there" {
   tab = hunt_again(5, toenails_and_socks)
   keep_only(tab, [1, 2])

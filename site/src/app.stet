@@ -68,7 +68,14 @@ view Morning(number: Number) {
         and @game.told.answer is some(answer)
         and @game.told_score is some(round)
         and @game.final_score is some(score) {
-      <Result key={@game.shows_practice} game={@game} number={number} answer={answer} round={round} score={score}/>
+      <Result
+        key={@game.shows_practice}
+        game={@game}
+        number={number}
+        answer={answer}
+        round={round}
+        score={score}
+      />
     } else {
       <Hunt game={@game} number={number}/>
     }

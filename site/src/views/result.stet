@@ -46,7 +46,9 @@ pub view Result(game: play, number: Number, answer: Routine, round: Score, score
         } else {
           <button class="ghost" on.click={game.start_over()}>"Start over"</button>
         }
-        if game.shows_practice { <button on.click={game.look_back()}>"First result"</button> }
+        if game.shows_practice {
+          <button on.click={game.look_back()}>"First result"</button>
+        }
         <button class="wide-only" on.click={Window.print()}>"Print"</button>
         <button on.click={copy_challenge()}>"Copy a challenge"</button>
         <a class="button primary" href="?morning={library.after(number)}">"Next llama"</a>
@@ -57,7 +59,10 @@ pub view Result(game: play, number: Number, answer: Routine, round: Score, score
     <Recap game={game}/>
     <div class="scores">
       <Award score={score} is_practice={game.shows_practice}/>
-      <Side name={if game.shows_practice { "You, in practice" } else { "You" }} effort={round.player}>
+      <Side
+        name={if game.shows_practice { "You, in practice" } else { "You" }}
+        effort={round.player}
+      >
         <Trail notebook={game.told}/>
       </Side>
       <Side name="The search" effort={round.search}>

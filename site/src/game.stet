@@ -84,7 +84,7 @@ pub helper play(number: Number) {
   pub live report = if @is_replaying {
     report.of_replay(@story)
   } else if @refusal is some(refusal) {
-    report.of_refusal(@story, refusal)
+    report.of_refusal(@story, @notebook, @routine, refusal)
   } else {
     report.of_routine(@story, @notebook, @routine)
   }

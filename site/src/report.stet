@@ -1,4 +1,5 @@
 // What the page says about the chosen routine.
+import ./attempt { submitted }
 import ./needs
 import ./notebook { Notebook }
 import ./routine { Position, Routine, Schedule }
@@ -81,7 +82,7 @@ pub fn of_replay(story: Story) -> Report {
   }
 }
 
-pub fn of_refusal(story: Story, refusal: Refusal) -> Report {
+pub fn of_refusal(story: Story, notebook: Notebook, routine: Routine, refusal: Refusal) -> Report {
   reason = if refusal.spare is some(at) {
     "She still sits without {step_name(story.morning.schedule, at)}."
   } else {
@@ -89,12 +90,35 @@ pub fn of_refusal(story: Story, refusal: Refusal) -> Report {
   }
 
   cost = if refusal.cost == 0 {
-    "Your notebook already showed that."
+    why_free(notebook, routine, refusal.spare)
   } else {
     "Checking took {refusal.cost.with_noun("try", "tries")}."
   }
 
   Report { tone: :refused, headline: "That's not the answer yet.", detail: "{reason} {cost}" }
+}
+
+const cites_notebook = "Your notebook already showed that."
+const cites_old_news = "That leaves the grudge you know, so checking took no try."
+
+fn why_free(_notebook: Notebook, _routine: Routine, _spare: Position?) -> Text { cites_notebook }
+
+// Whatever answer is refused, the notebook is cited just when it has the row, and otherwise the
+// routine really is old news.
+pub proof fn a_free_refusal_cites_what_is_so(before: Notebook, answer: Routine) {
+  spec after = submitted(before, answer).0
+  spec verdict = submitted(before, answer).1
+  claim if verdict == :stands {
+    after.has_seen(answer) and why_free(after, answer, none) == cites_notebook
+  }
+
+  claim if verdict is :spare(at) {
+    if after.has_seen(answer.without(at)) {
+      why_free(after, answer, at) == cites_notebook
+    } else {
+      why_free(after, answer, at) == cites_old_news and after.is_old_news(answer.without(at))
+    }
+  }
 }
 
 // Says why a routine is impossible. The first stuck step is named, and the cards mark the rest.

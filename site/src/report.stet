@@ -101,7 +101,10 @@ pub fn of_refusal(story: Story, notebook: Notebook, routine: Routine, refusal: R
 const cites_notebook = "Your notebook already showed that."
 const cites_old_news = "That leaves the grudge you know, so checking took no try."
 
-fn why_free(_notebook: Notebook, _routine: Routine, _spare: Position?) -> Text { cites_notebook }
+fn why_free(notebook: Notebook, routine: Routine, spare: Position?) -> Text {
+  cited = if spare is some(at) { routine.without(at) } else { routine }
+  if notebook.entry(cited) is none { cites_old_news } else { cites_notebook }
+}
 
 // Whatever answer is refused, the notebook is cited just when it has the row, and otherwise the
 // routine really is old news.

@@ -1,5 +1,8 @@
 @import "stet/look";
 
+/* In every sheet, a breakpoint that rearranges things is in ems, so that it goes by the browser's
+   font. One that makes text smaller is in pixels, so that a larger font never gives smaller text. */
+
 @palette { color: #c2366f; gray: warm }
 
 :root {
@@ -30,12 +33,16 @@ button:not(.plain, .primary, .ghost, .danger) { border: var(--line); background:
 }
 
 /* The bars that stay in view mustn't cover a card that the keyboard moves to. */
-:root { scroll-padding-block: 1rem 5rem; }
-:root:has(.controls .unsaved) { scroll-padding-bottom: 8rem; }
+:root { --controls-room: 5rem; scroll-padding-block: 1rem var(--controls-room); }
+:root:has(.controls .unsaved) { scroll-padding-bottom: calc(var(--controls-room) + 3rem); }
 :root:has(.result .unsaved) { scroll-padding-top: 4rem; }
 
+@media (width < 20em) {
+  :root { --controls-room: 7rem; }
+}
+
 /* Here the stage stays in view too (stage.css), and is as high as its report or its picture. */
-@media (max-width: 860px) and (min-height: 560px) {
+@media (20em <= width <= 53.75em) and (min-height: 35em) {
   :root { --stage-room: max(12rem, 31vw + 1rem); scroll-padding-top: var(--stage-room); }
 }
 

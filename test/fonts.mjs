@@ -41,6 +41,11 @@ function fillStorage() {
   Storage.prototype.setItem = () => { throw new DOMException("full", "QuotaExceededError"); };
 }
 
+// A replay then stays under way, and doesn't change the page between one font and the next.
+function stopTimers() {
+  window.setTimeout = () => 0;
+}
+
 // Between them, these have every kind of button and the longest words. Saves count steps from 0.
 const manyTries = Array.from({ length: 120 }, (_, i) => [0, 1, 2, 3, 4, 5, 7].filter((_, bit) => i + 1 >> bit & 1));
 const won = { answer: [10, 11, 13, 17, 18], second: { answer: [7, 10, 11, 18, 19, 21, 23] } };
@@ -64,6 +69,7 @@ async function open(tab, { morning, save, isFull, presses = [] }) {
   }, `llama.morning.${morning}`, save);
   await tab.visit(`/?morning=${morning}`);
   if (isFull) await tab.run(fillStorage);
+  await tab.run(stopTimers);
   await tab.run(press, ...presses);
 }
 

@@ -35,7 +35,8 @@ function connect(browser) {
   });
 }
 
-// Calls `use` with a tab, and then closes the browser and the server.
+// Calls `use` with a tab, and then closes the browser and the server. Chromium can't have its own
+// sandbox in most containers, so only open this site with it.
 export async function withTab(site, use) {
   const server = await serve(site);
   const profile = mkdtempSync(join(tmpdir(), "llama-"));

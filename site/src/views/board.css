@@ -4,13 +4,14 @@
 .tools span { font-weight: 700; margin-right: 2px; }
 .tools small { margin-left: auto; color: var(--faint); }
 
-@media (hover: none), (max-width: 1150px) {
+@media (hover: none), (max-width: 71.875em) {
   .tools small { display: none; }
 }
 
+/* Six across, or as many as can each hold the longest word, which is "sunglasses". */
 .cards {
   display: grid;
-  grid-template-columns: repeat(6, minmax(0, 1fr));
+  grid-template-columns: repeat(auto-fill, minmax(max(4.8rem, 100% / 7), 1fr));
   grid-auto-rows: 1fr;
   gap: 10px 8px;
   margin: 0;
@@ -27,7 +28,7 @@
   place-items: center;
   gap: 0;
   min-height: 98px;
-  padding: 8px 3px 4px;
+  padding: 8px min(3px, 50% - 2.325rem) 4px;
   border: var(--line);
   border-radius: var(--radius);
   background: white;
@@ -39,7 +40,7 @@
 }
 
 .step svg { width: 50px; height: 50px; }
-.label { font-size: 0.8rem; line-height: 1.15; font-weight: 600; white-space: normal; }
+.label { font-size: 0.8rem; line-height: 1.15; font-weight: 600; white-space: normal; overflow-wrap: anywhere; }
 .place { position: absolute; top: 3px; left: 6px; font-size: 0.75rem; font-weight: 700; }
 .treat { background: #e3f4d2; }
 
@@ -67,7 +68,7 @@
   color: white;
   font-size: 0.7rem;
   font-weight: 700;
-  line-height: 18px;
+  line-height: 1.125rem;
   white-space: nowrap;
 }
 
@@ -82,17 +83,17 @@
 
 /* All thirty fit on a small laptop's screen. */
 @media (min-width: 861px) and (max-height: 760px) {
-  .step { min-height: 0; padding: 3px 3px 2px; }
+  .step { min-height: 0; padding-block: 3px 2px; }
   .step svg { width: 36px; height: 36px; }
   .label { font-size: 0.75rem; line-height: 1.05; }
 }
 
 @media (max-width: 560px) {
   .tools { gap: 4px; font-size: 0.85rem; }
-  .cards { grid-template-columns: repeat(5, minmax(0, 1fr)); gap: 9px 5px; }
-  .step { min-height: 0; padding: 9px 1px 3px; }
+  .cards { grid-template-columns: repeat(auto-fill, minmax(max(3.98rem, 100% / 6), 1fr)); gap: 9px 5px; }
+  .step { min-height: 0; padding: 9px 0 3px; }
   .step svg { width: 36px; height: 36px; }
   .label { font-size: 0.68rem; line-height: 1.1; }
   .place { top: 1px; left: 4px; font-size: 0.65rem; }
-  .mark { padding: 0 4px; font-size: 0.62rem; line-height: 15px; }
+  .mark { padding: 0 4px; font-size: 0.62rem; line-height: 0.9375rem; }
 }

@@ -19,7 +19,8 @@
 
 .big {
   gap: 10px;
-  height: 56px;
+  height: auto;
+  min-height: 3.5rem;
   border: var(--line);
   box-shadow: 0 3px 0 var(--ink);
   font-size: 1.05rem;
@@ -30,13 +31,23 @@
 .big small { color: inherit; font-size: 0.78rem; font-weight: 400; }
 .big:active, .big:disabled { translate: 0 3px; box-shadow: none; }
 
-@media (max-width: 560px) {
-  .controls { grid-template-columns: 4.6rem 2fr 3fr; gap: 6px; }
-  .tries { min-width: 0; }
-  .tries span { font-size: 1.05rem; white-space: nowrap; }
-  .tries small { font-size: 0.7rem; line-height: 1.1; }
-  .big { height: 50px; padding: 0 6px; font-size: 0.95rem; white-space: normal; }
+@media (max-width: 35em) {
+  .controls { grid-template-columns: min-content 2fr 3fr; gap: 6px; }
+  .tries { min-width: 4.6rem; }
+  .tries span { white-space: nowrap; }
+  .tries small { line-height: 1.1; }
+  .big { min-height: 3.25rem; padding: 0 6px; white-space: normal; }
   .big span { text-align: center; }
-  .big small { font-size: 0.7rem; }
   .big :global(svg) { display: none; }
+}
+
+@media (width < 20em) {
+  .controls { grid-template-columns: 2fr 3fr; align-items: stretch; }
+  .tries { display: flex; flex-wrap: wrap; grid-column: 1 / -1; align-items: baseline; gap: 0 10px; }
+}
+
+@media (max-width: 560px) {
+  .tries span { font-size: 1.05rem; }
+  .big { font-size: 0.95rem; }
+  .tries small, .big small { font-size: 0.7rem; }
 }

@@ -1,4 +1,4 @@
-.hunt { display: grid; grid-template-columns: minmax(0, 5fr) minmax(0, 7fr); gap: 24px; align-items: start; }
+.hunt { display: grid; grid-template-columns: minmax(0, 5fr) minmax(31.5rem, 7fr); gap: 24px; align-items: start; }
 .watching, .choosing { display: grid; gap: 14px; }
 .watching { overflow-anchor: none; } /* The page mustn't scroll along with the notebook. */
 .gossip a { white-space: nowrap; }
@@ -26,8 +26,15 @@
 .known svg { width: 28px; height: 28px; }
 
 /* In one column the notebook goes last, so that the cards come straight after the llama. */
-@media (max-width: 860px) {
+@media (max-width: 53.75em) {
   .hunt { display: flex; flex-direction: column; align-items: stretch; gap: 10px; }
   .watching, .choosing { display: contents; }
+}
+
+@media (width < 20em) {
+  .known button { grid-area: 3 / 1; justify-self: start; }
+}
+
+@media (max-width: 860px) {
   .gossip, .practice, .known { font-size: 0.85rem; }
 }

@@ -1,7 +1,7 @@
 header { display: flex; flex-wrap: wrap; align-items: center; gap: 6px 12px; margin-bottom: 14px; }
 h1 { margin: 0 auto 0 0; font: 700 clamp(1.3rem, 4vw, 1.9rem) var(--font-heading); }
 
-nav { display: flex; gap: 4px; }
+nav { display: flex; flex-wrap: wrap; gap: 4px; }
 
 a {
   display: grid;
@@ -25,7 +25,7 @@ a[aria-current] { border-color: var(--ink); background: white; }
 
 .tassels { display: flex; justify-content: center; align-items: center; }
 
-@media (max-width: 560px) {
+@media (max-width: 35em) {
   header { margin-bottom: 8px; }
   nav { flex-basis: 100%; gap: 0; }
   a { min-width: fit-content; padding: 0 2px; }

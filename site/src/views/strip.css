@@ -7,7 +7,8 @@
   flex: 1 1 22%;
   flex-direction: column;
   align-items: start;
-  height: 340px;
+  min-width: 8rem;
+  min-height: 21.25rem;
   margin: 0;
   overflow: hidden;
   border: 3px solid var(--ink);
@@ -54,10 +55,15 @@
 .thought::before { top: calc(100% + 3px); left: calc(50% - 24px); width: 13px; height: 11px; }
 .thought::after { top: calc(100% + 16px); left: calc(50% - 11px); width: 9px; height: 8px; }
 
-@media (max-width: 700px) {
+@media (max-width: 43.75em) {
   .strip { gap: 8px; }
-  .strip.strip.strip .panel { flex-basis: 44%; height: 250px; font-size: 0.8rem; }
+  .strip.strip.strip .panel { flex-basis: 44%; min-height: 15.625rem; }
   .yard { height: 62%; }
-  .caption { padding: 3px 6px; font-size: 0.7rem; }
+  .caption { padding: 3px 6px; }
   .thought, .moral { margin: 8px 6px 0; padding: 5px 8px; }
+}
+
+@media (max-width: 700px) {
+  .panel { font-size: 0.8rem; }
+  .caption { font-size: 0.7rem; }
 }

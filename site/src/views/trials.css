@@ -19,7 +19,7 @@
   font-size: 0.85rem;
 }
 
-.trail .trial { min-height: 0; padding: 0; font-size: 0.75rem; line-height: 17px; }
+.trail .trial { min-height: 0; padding: 0; font-size: 0.75rem; line-height: 1.0625rem; }
 
 button.trial:hover { background: var(--hover); }
 button.trial[aria-current] { background: var(--highlight); }
@@ -33,7 +33,7 @@ svg.sat { fill: #dd7ea6; }
 .slots { stroke: #cdbfa8; stroke-width: 2; }
 .hummed { fill: var(--ink); }
 
-@media (max-width: 860px) {
+@media (max-width: 53.75em) {
   .logbook { order: 1; }
   .logbook .trials { max-height: none; }
   button.trial { min-height: 36px; }

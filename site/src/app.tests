@@ -105,6 +105,12 @@ test "Strays goes back to the one that was last met" {
   expect tab.texts(css(".gossip strong")) == ["Stray 7."]
 }
 
+test "the last stray leads back to the first" {
+  tab = open_tab("/?morning=999")
+  tab.click("Meet another stray")
+  expect tab.texts(css(".gossip strong")) == ["Stray 6."]
+}
+
 // The mornings are pinned in native code, and a browser makes them again in JavaScript.
 test "a link opens the puzzle that's pinned for its number" {
   number = each(library.Number(6), 42, 333, 666, 999)

@@ -1,8 +1,8 @@
 // Looking back from practice at the result that was scored.
 import test_tabs { BrowserTab, css, open_tab }
 import ./driver {
-  answer, begin_practice, efforts, is_practice, keep_only, kept, offer, panels, recap_lines, replay,
-  search_rows, tries,
+  answer, begin_practice, challenge, efforts, headline, is_practice, keep_only, kept, offer, panels,
+  practice_monday, recap_lines, replay, search_rows, tries,
 }
 
 with test_tabs
@@ -62,6 +62,42 @@ test "a practice result leads to the first result, and back" {
   tab.click("Back to practice")
   expect panels(tab) == [9, 20, 27] and is_practice(tab)
   expect tab.is_focused(css("h2", text: "Why Inés sat"))
+}
+
+test "a look back cuts a replay short, and its try is kept" {
+  tab = open_tab("/")
+  practice_monday(tab)
+  for button in ["First half", "Replay"] { tab.click(button) }
+  expect tab.is_visible("Skip to the end")
+  tab.click("First result")
+  expect panels(tab) == [10, 22]
+  tab.click("Back to practice")
+  expect headline(tab) == "She stands, after 15 steps." and tries(tab) == 1
+  expect not tab.is_visible("Skip to the end")
+}
+
+fn look_back_after_one_try() -> BrowserTab {
+  tab = open_tab("/")
+  practice_monday(tab)
+  answer(tab, [1])
+  tab.click("First result")
+  tab
+}
+
+test "a look back has the challenge that counts, and ends on going to another morning" {
+  tab = look_back_after_one_try()
+  expect challenge(tab).starts_with("I took 3 tries")
+  for link in ["Next llama", "Monday, 3 tassels"] { tab.click(link) }
+  expect is_practice(tab) and tries(tab) == 1
+}
+
+test "a look back outlasts another tab's erasing the round, and keeps the chosen steps" {
+  tab = look_back_after_one_try()
+  other = open_tab("/")
+  for button in ["Start over", "Erase"] { other.click(button) }
+  expect panels(tab) == [10, 22]
+  tab.click("Back to practice")
+  expect tries(tab) == 0 and kept(tab) == [1] and headline(tab) == "1 step, not tried yet."
 }
 
 // How the scored play ended, before Start over.

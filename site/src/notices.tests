@@ -54,6 +54,16 @@ test "the words go once a save works, and that has the earlier try too" {
   expect tries(tab) == 2
 }
 
+test "a printout of an unsaved result has the comic, and not the words" {
+  tab = open_tab("/")
+  tab.set_storage_full(true)
+  answer(tab, [10, 22])
+  expect says_unsaved(tab)
+  tab.set_printing(true)
+  expect not says_unsaved(tab)
+  for caption in ["10. Put on her hat", "22. Take her photo"] { expect tab.is_visible(caption) }
+}
+
 test "going Back while Start over is asking covers nothing, and erases nothing" {
   tab = open_tab("/?morning=2")
   tab.resize(375, 667)

@@ -76,6 +76,18 @@ test "Friday's other grudge can be looked for in practice, and has its own comic
   expect tab.is_visible("Friday, 2 tassels") and challenge(tab).starts_with("I took 5 tries")
 }
 
+test "a shorter answer in fewer tries, in practice, leaves a morning with its one tassel" {
+  set_time_limit(120s)
+  tab = open_tab("/?morning=5")
+  replay_each_alone(tab, [1, 2, 3, 4, 5, 6, 7, 9, 10, 11, 12, 14, 16, 17, 18, 22])
+  answer(tab, [9, 11, 13, 21, 25])
+  expect tab.texts(css(".award h3")) == ["The search beat you by 1 try."]
+  expect tab.texts(css(".award li:not(.missed)")) == ["Earned: Found a cause"]
+  begin_practice(tab)
+  answer(tab, [3, 17])
+  expect tab.texts(css(".counted")) == ["19 tries, to get down to 5 steps, for 1 tassel"]
+}
+
 test "an unsolved save from before there was practice is a scored hunt" {
   tab = open_friday_saved_as(`{"tries":[[2,16,29],[2]],"answer":null}`)
   expect tries(tab) == 2 and not tab.is_visible("Start over") and not is_practice(tab)

@@ -1,6 +1,8 @@
 // The result's list of how the morning went.
 import test_tabs { BrowserTab, css, open_tab }
-import ../driver { answer, begin_practice, challenge, is_practice, offer, recap_lines, tries }
+import ../driver {
+  answer, begin_practice, challenge, efforts, is_practice, offer, recap_lines, tries,
+}
 
 with test_tabs
 
@@ -49,6 +51,16 @@ test "on Stray 119 the second photo didn't count, and the goat comes too late" {
   expect recap_lines(solve(119, [14, 17])) == [
     "“Offer an apple” (8) made up for “Take her photo” (2).",
     "She made up her mind at “Set the saddle” (17).",
+  ]
+}
+
+test "on Stray 139 she made up her mind over a grudge that no answer can have" {
+  tab = solve(139, [8, 15])
+  expect tab.is_visible("There's no other grudge to find.")
+  expect efforts(tab) == ["3 tries, to get down to 2 steps", "28 tries, to get down to 2 steps"]
+  expect recap_lines(tab) == [
+    "“Offer a carrot” (10) made up for “Buckle the halter” (8).",
+    "She made up her mind at “Hang the basket” (22).",
   ]
 }
 

@@ -1,5 +1,5 @@
 import test_tabs { css, open_tab }
-import ../driver { keep_only, replay }
+import ../driver { answer, challenge, keep_only, replay }
 
 with test_tabs
 
@@ -53,6 +53,12 @@ test "a challenge has the score and a link to the same morning" {
   expect words
     == "I took 3 tries to learn why La Duquesa the llama sat. The automatic search took 18."
   expect link is some(address) and address.starts_with("http") and address.ends_with("/?morning=5")
+}
+
+test "a challenge's link has nothing else from the address" {
+  tab = open_tab("/?from=friend&morning=1#top")
+  answer(tab, [10, 22])
+  expect challenge(tab).ends_with("/?morning=1")
 }
 
 test "Friday's longer cause counts, but isn't as short as the search's" {

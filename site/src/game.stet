@@ -1,20 +1,16 @@
 // The state of the morning that's being played.
-import widgets/dialog
 import widgets/toasts
-import ./events { already_seen, events }
+import ./events { already_seen }
 import ./keys { Shortcut }
 import ./library { Number }
-import ./notebook { Notebook }
+import ./playback { playback }
 import ./progress { progress }
 import ./report { Refusal }
 import ./routine { Routine }
 import ./save { Consent, Round }
 import ./score
 import ./staging
-
-// A replay that's being acted out. Its try is paid for before it starts, so the page goes on
-// showing the notebook from `before`, which doesn't give away the ending.
-data Showing { before: Notebook, steps_done: Int = 0 }
+import ./start_over { ask }
 
 // The element that has the report's words.
 pub const report_id = "report"
@@ -32,8 +28,9 @@ pub helper play(number: Number) {
   pub live is_second = @saved.round == :second
   pub live is_second_open = @saved.is_second_open
 
+  live replay = playback(@story.morning, on.finish: show_report())
+
   pub var routine: Routine = @saved.notebook.shortest_sit() else Routine.whole()
-  var showing: Showing? = none
   pub var refusal: Refusal? = none  // Why the chosen routine was turned down as an answer.
   var was_turned_away = false  // Whether the last move came too late for a change in another tab.
   var left_round: Round? = none  // The round that this tab has left for the first result.
@@ -54,8 +51,8 @@ pub helper play(number: Number) {
     @rival.tries()
   }
 
-  pub live is_replaying = @showing is not none
-  pub live notebook = @showing?.before else @saved.notebook
+  pub live is_replaying = @replay.showing is not none
+  pub live notebook = @replay.showing?.before else @saved.notebook
   pub live outcome = @notebook.known(@routine)
   pub live replay_cost = @notebook.cost_to_replay(@routine)
   pub live answer_cost = @notebook.cost_to_submit(@routine)
@@ -69,11 +66,7 @@ pub helper play(number: Number) {
     and not @notebook.is_old_news(@routine)
     and not @is_replaying
 
-  pub live seen = if @showing is some(showing) {
-    events(@story.morning, @routine)[..showing.steps_done].list()
-  } else {
-    already_seen(@notebook, @routine)
-  }
+  pub live seen = @replay.showing?.seen else already_seen(@notebook, @routine)
 
   pub live scene = if @is_replaying {
     staging.mid_replay(@story, @seen)
@@ -102,13 +95,13 @@ pub helper play(number: Number) {
   }
 
   pub fn choose(routine: Routine) {
-    drop_replay()
+    @replay.drop()
     @routine = routine
     @refusal = none
   }
 
   fn catch_up() {
-    if @is_replaying { end_replay() }
+    if @is_replaying { @replay.finish() }
     @refusal = none
   }
 
@@ -117,7 +110,7 @@ pub helper play(number: Number) {
     if not @is_hunting { return }
     (first, second) = @routine.halves()
     match shortcut {
-      :replay => if @is_replaying { end_replay() } else { replay() }
+      :replay => if @is_replaying { @replay.finish() } else { pay_and_replay() }
       :all => choose(Routine.whole())
       :nothing => choose(Routine.empty())
       :first_half => if @can_halve { choose(first) }
@@ -126,7 +119,7 @@ pub helper play(number: Number) {
     }
   }
 
-  fn replay() {
+  fn pay_and_replay() {
     if not @can_replay { return }
     @refusal = none
     before = @saved.notebook
@@ -135,7 +128,7 @@ pub helper play(number: Number) {
     if Window.matches_media("(prefers-reduced-motion: reduce)") {
       show_report()
     } else {
-      act_out(before)
+      @replay.start(@routine, before)
     }
   }
 
@@ -164,7 +157,7 @@ pub helper play(number: Number) {
   }
 
   pub fn look_back() {
-    drop_replay()
+    @replay.drop()
     @has_just_won = false
     @left_round = @saved.round
   }
@@ -183,27 +176,7 @@ pub helper play(number: Number) {
       :practice
     }
 
-    is_agreed = match asked {
-      :practice => await dialog.confirm(
-        "Start over, for practice?",
-        detail: "Your score is kept, and practice earns no tassels. Her grudges stay the same.",
-        accept: "Practice",
-      )
-      :give_up => await dialog.confirm(
-        "Give up the second hunt, and start over?",
-        detail: "It will be given up for good. Your score is kept, and practice earns no tassels or rosette.",
-        accept: "Practice",
-        is_destructive: true,
-      )
-      :erase(_) => await dialog.confirm(
-        "Start this round over?",
-        detail: "This round's tries will be erased, and nothing else. Your score is kept.",
-        accept: "Erase",
-        is_destructive: true,
-      )
-    }
-
-    if not is_agreed { return }
+    if not await ask(asked) { return }
     @was_turned_away = not @saved.start_over(asked)
     if @was_turned_away { return }
     resume()
@@ -220,30 +193,4 @@ pub helper play(number: Number) {
   }
 
   fn show_report() { Window.scroll_into_view(report_id) }
-
-  fn end_replay() {
-    drop_replay()
-    show_report()
-  }
-
-  // For when the player has moved on, so it leaves the page where it is.
-  fn drop_replay() {
-    act_out.stop()
-    @showing = none
-  }
-
-  action act_out(before: Notebook) {
-    restart if running
-
-    @showing = Showing { before }
-    await sleep(staging.opening_pause)
-    all = events(@story.morning, @routine)
-    for i, event in all {
-      if edit @showing is some(showing) { showing.steps_done = i + 1 }
-      await sleep(staging.time_for(event, all.size))
-    }
-
-    @showing = none
-    show_report()
-  }
 }

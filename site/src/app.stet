@@ -10,7 +10,7 @@ import ./library { Number }
 import ./progress
 import ./views/hunt { Hunt }
 import ./views/masthead { Masthead }
-import ./views/result { Result }
+import ./views/result { FirstResult, PracticeResult }
 
 const config = site.Config { base: "./" }
 
@@ -60,27 +60,19 @@ view Morning(number: Number) {
     on.keydown={if @listener.press(event, keys.commands) is some(shortcut) { @game.run(shortcut) }}
   >
     <title>"{@game.story.title} · Why the Llama Sat"</title>
-    <Masthead current={number} current_prizes={@game.prizes}/>
+    <Masthead current={number} current_prizes={@game.saved.prizes}/>
     // Left to itself, Stet would show these over the tries and the buttons.
     <Notices class="notices"/>
     <Notices status class="notices"/>
-    if not @game.is_hunting
-        and @game.told.answer is some(answer)
-        and @game.told_score is some(round)
-        and @game.final_score is some(score) {
-      <Result
-        key={@game.shows_practice}
-        game={@game}
-        number={number}
-        answer={answer}
-        round={round}
-        score={score}
-      />
-    } else {
-      <Hunt game={@game} number={number}/>
+    // Each screen is a view of its own, so a result is drawn afresh and its heading takes the
+    // focus.
+    match @game.screen {
+      :board(round) => <Hunt game={@game} number={number} round={round}/>
+      :first_result(round) => <FirstResult game={@game} number={number} round={round}/>
+      :practice_result => <PracticeResult game={@game} number={number}/>
     }
     <dialog.ConfirmDialog/>
-    <toasts.ToastList class.over-hunt={@game.is_hunting}/>
+    <toasts.ToastList class.over-hunt={@game.screen is :board(_)}/>
   </div>
 }
 

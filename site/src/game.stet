@@ -1,4 +1,4 @@
-// The state of the morning that's being played.
+// One tab's play of a morning. What the tabs share is in progress.stet.
 import widgets/toasts
 import ./events { already_seen }
 import ./keys { Shortcut }
@@ -8,7 +8,7 @@ import ./progress { progress }
 import ./report { Refusal }
 import ./routine { Routine }
 import ./save { Consent, Round }
-import ./score
+import ./screen { Screen }
 import ./staging
 import ./start_over { ask }
 
@@ -16,42 +16,24 @@ import ./start_over { ask }
 pub const report_id = "report"
 
 pub helper play(number: Number) {
-  live saved = progress(number, on.outside_change: catch_up())
+  pub live saved = progress(number, on.outside_change: catch_up())
   pub live story = @saved.story
-  pub live rival = @saved.rival
-  pub live final_score = @saved.final_score  // The score that counts, even in practice.
-  pub live second_notebook = @saved.second_notebook
-  pub live second_rival = @saved.second_rival
-  pub live second_score = @saved.second_score
-  pub live prizes = @saved.prizes
-  pub live is_unsaved = @saved.is_unsaved
-  pub live is_second = @saved.round == :second
-  pub live is_second_open = @saved.is_second_open
-
   live replay = playback(@story.morning, on.finish: show_report())
 
   pub var routine: Routine = @saved.notebook.shortest_sit() else Routine.whole()
   pub var refusal: Refusal? = none  // Why the chosen routine was turned down as an answer.
   var was_turned_away = false  // Whether the last move came too late for a change in another tab.
-  var left_round: Round? = none  // The round that this tab has left for the first result.
   pub var has_just_won = false  // Whether this tab gave the answer that won the second hunt.
 
-  live is_looking_back = @left_round == @saved.round
-  pub live is_hunting = @notebook.answer is none and not @is_looking_back
-  pub live shows_practice = @saved.round == :practice and not @is_looking_back
-  pub live has_left_practice = @saved.round == :practice and @is_looking_back
+  // A look back names the round that it left, so that it ends if another tab moves on from that.
+  var left_round: Round? = none
 
-  // The hunt that the result begins with.
-  pub live told = if @shows_practice { @saved.notebook } else { @saved.scored }
-  pub live told_score = score.score(@told, @rival)
-
-  pub live tries_to_beat = if @is_second and @second_rival is some(second) {
-    second.tries()
-  } else {
-    @rival.tries()
-  }
+  pub live screen =
+    Screen.of(@saved.round, @notebook.answer is not none, @left_round == @saved.round)
 
   pub live is_replaying = @replay.showing is not none
+
+  // Views draw the board from this, since the saved one already has a replay's ending.
   pub live notebook = @replay.showing?.before else @saved.notebook
   pub live outcome = @notebook.known(@routine)
   pub live replay_cost = @notebook.cost_to_replay(@routine)
@@ -107,7 +89,7 @@ pub helper play(number: Number) {
 
   // The buttons and the keys both come here.
   pub fn run(shortcut: Shortcut) {
-    if not @is_hunting { return }
+    if @screen is not :board(_) { return }
     (first, second) = @routine.halves()
     match shortcut {
       :replay => if @is_replaying { @replay.finish() } else { pay_and_replay() }
@@ -138,7 +120,7 @@ pub helper play(number: Number) {
     checked = @saved.submit(@routine, @answer_cost)
     @was_turned_away = checked is none
     receipt = checked else return
-    @has_just_won = @is_second and receipt.verdict == :accepted
+    @has_just_won = @saved.round == :second and receipt.verdict == :accepted
     @refusal = match receipt.verdict {
       :spare(at) => Refusal { spare: at, cost: receipt.cost }
       :stands => Refusal { spare: none, cost: receipt.cost }
@@ -149,7 +131,7 @@ pub helper play(number: Number) {
   }
 
   pub fn take_offer() {
-    was_begun = @is_second
+    was_begun = @saved.round == :second
     @was_turned_away = not @saved.take_offer()
     if @was_turned_away { return }
     resume()
@@ -170,7 +152,7 @@ pub helper play(number: Number) {
     // The round is noted before the question, since another tab could replace it meanwhile.
     asked: Consent = if @saved.round == :practice {
       :erase(@saved.notebook)
-    } else if @is_second_open {
+    } else if @saved.is_second_open {
       :give_up
     } else {
       :practice

@@ -22,17 +22,28 @@ pub helper progress(number: Number, on.outside_change) {
   pub live is_unsaved = @saved.has_failed and @saved.value != Save {}
 
   pub live story = library.story(number)
+  pub live first_search = search(@story.morning)
+
+  // The round that's being played.
   pub live round = @saved.value.round(@story.morning)
   pub live notebook = @saved.value.notebook(@story.morning)
-  pub live rival = search(@story.morning)
-  pub live scored = @saved.value.scored_notebook(@story.morning)
-  pub live final_score = score.score(@scored, @rival)
+
+  pub live tries_to_beat = if @round == :second and @second_search is some(second) {
+    second.tries()
+  } else {
+    @first_search.tries()
+  }
+
+  // The scored hunt. Its score is the one that counts, whatever is played after it.
+  pub live scored_notebook = @saved.value.scored_notebook(@story.morning)
+  pub live counted_score = score.score(@scored_notebook, @first_search)
 
   pub live second_notebook = @saved.value.second_notebook(@story.morning)
-  pub live second_rival = @saved.value.second_search(@story.morning)
+  pub live second_search = @saved.value.second_search(@story.morning)
   pub live second_score = @saved.value.second_score(@story.morning)
   pub live is_second_open = @saved.value.is_second_open(@story.morning)
-  pub live prizes = Prizes { score: @final_score, rosette: @second_score?.rosette() }
+
+  pub live prizes = Prizes { score: @counted_score, rosette: @second_score?.rosette() }
 
   pub fn replay(routine: Routine, quoted: Int) -> Bool {
     save_replay(@saved, @story.morning, routine, Quote { round: @round, tries: quoted })

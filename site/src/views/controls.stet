@@ -8,7 +8,7 @@ pub view Controls(game: play) {
     <Unsaved game={game}/>
     <p class="tries">
       <span>{game.notebook.tries().with_noun("try", "tries")}</span>
-      <small>"The search took {game.tries_to_beat}"</small>
+      <small>"The search took {game.saved.tries_to_beat}"</small>
     </p>
     <ReplayButton game={game}/>
     <AnswerButton game={game}/>

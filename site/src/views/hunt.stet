@@ -2,17 +2,18 @@
 import ../art/picture { Picture }
 import ../game { play }
 import ../library { Number }
+import ../save { Round }
 import ../temper { Grudge }
 import ./board { Board }
 import ./controls { Controls }
 import ./stage { Stage }
 import ./trials { Logbook }
 
-pub view Hunt(game: play, number: Number) {
+pub view Hunt(game: play, number: Number, round: Round) {
   <main class="hunt">
     <div class="watching">
       <Stage game={game}/>
-      <Logbook game={game}/>
+      <Logbook game={game} round={round}/>
     </div>
     <div class="choosing">
       <p class="gossip">
@@ -22,7 +23,7 @@ pub view Hunt(game: play, number: Number) {
           <a href="?morning={library.after(number)}">"Meet another stray"</a>
         }
       </p>
-      if game.shows_practice {
+      if round == :practice {
         <div class="practice">
           <p>
             <span class="badge primary">"Practice"</span>

@@ -4,19 +4,20 @@ import ../game { play }
 import ../morning { Morning }
 import ../notebook { Notebook, Trial }
 import ../routine { Position, Routine }
+import ../save { Round }
 
 const cell_pitch = 10
 const cells_in_group = 6
 const group_gap = 5
 
 // The player's own trials, newest first. Choosing one brings its steps back.
-pub view Logbook(game: play) {
+pub view Logbook(game: play, round: Round) {
   shortest = game.notebook.shortest_sit()
 
   <section class="logbook" aria-labelledby="logbook-title">
     <header>
       <h2 id="logbook-title">"Notebook"</h2>
-      if game.shows_practice {
+      if round == :practice {
         <button
           class="small ghost"
           disabled={game.notebook.tries() == 0}
@@ -37,7 +38,7 @@ pub view Logbook(game: play) {
       for i, trial in reverse game.notebook.trials key i {
         <Entry game={game} label="{i + 1}" name="Try {i + 1}" trial={trial}/>
       }
-      if game.is_second {
+      if round == :second {
         <li class="divide">"The second hunt's tries begin above this line."</li>
       }
       for i, trial in reverse game.notebook.earlier key i {

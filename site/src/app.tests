@@ -1,7 +1,9 @@
 import test_tabs { css, open_tab, wait }
 import ./driver {
-  click_step, detail, headline, keep_only, kept, marks, practice_monday, replay, tries,
+  answer, click_step, detail, efforts, headline, keep_only, kept, marks, practice_monday, replay,
+  tries,
 }
+import ./fixtures { hat_and_photo }
 import ./library
 import ./search { search }
 
@@ -60,8 +62,7 @@ test "a long list of stuck steps is cut short" {
 test "each morning has its own notebook, and its tassels show in the bar" {
   tab = open_tab("/")
   expect tab.is_visible("The search took 19")
-  keep_only(tab, [10, 22])
-  tab.click("Give as answer")
+  answer(tab, hat_and_photo)
   tab.click("Next llama")
   expect headline(tab) == "Thirty ordinary steps, and Remedios sat." and tries(tab) == 0
   expect tab.is_visible("The search took 29")
@@ -119,8 +120,7 @@ test "a link opens the puzzle that's pinned for its number" {
   tab = open_tab("/?morning={number}")
   expect tab.texts(css(".step .label")) == morning.schedule.map(step => Text(step.label))
   expect tab.is_visible("The search took {rival.tries()}")
-  keep_only(tab, (rival.answer else panic("it's solved")).positions().map(at => at + 1))
-  tab.click("Give as answer")
+  answer(tab, (rival.answer else panic("it's solved")).positions().map(at => at + 1))
   expect tab.count(css(".moral")) == 1
 }
 
@@ -206,7 +206,7 @@ test "no key spends a try behind the help, or once the morning is solved" {
   tab.click("Give as answer")
   for key in ["a", "1", "r"] { tab.press(key) }
   wait(5s)
-  expect tab.texts(css(".effort p"))[0] == "3 tries, to get down to 2 steps"
+  expect efforts(tab)[0] == "3 tries, to get down to 2 steps"
 }
 
 test "clicking at random never breaks the page" {

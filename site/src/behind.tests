@@ -1,16 +1,17 @@
 // A tab that's been asleep shows one save, while storage may hold any other.
 import json
-import test_tabs { BrowserTab, css, open_blank_tab }
+import test_tabs { BrowserTab, css }
 import ./attempt { Attempt }
 import ./driver {
-  detail, headline, is_practice, is_second_hunt, keep_only, offer, open_friday_saved_as,
-  says_turned_away, tries,
+  detail, has_saved, headline, is_practice, is_second_hunt, keep_only, offer, open_saved,
+  save_unheard, saved_text, says_turned_away, tries,
+}
+import ./fixtures {
+  attempt_of, friday, friday_solved, hat_and_photo, monday, positions_of, save_of, tassels_and_hen,
 }
 import ./save { Round, Save }
 
 with test_tabs
-
-const key = "llama.morning.1"
 
 // Monday's cause, and a spare step on either side of its first.
 const cards: List<Int> = [1, 10, 12, 22]
@@ -34,31 +35,28 @@ fn cards_of(pick: Pick) -> List<Int> {
   kept
 }
 
-fn positions_of(pick: Pick) -> List<Int> { cards_of(pick).map(card => card - 1) }
-
-fn attempt_of(picks: Set<Pick>) -> Attempt {
-  var attempt = Attempt {}
-  for pick in picks { attempt.tries.push(positions_of(pick)) }
-  attempt
+fn attempt_picking(picks: Set<Pick>) -> Attempt {
+  var tries = List<List<Int>>()
+  for pick in picks { tries.push(cards_of(pick)) }
+  attempt_of(tries)
 }
 
-// Monday, solved in four tries.
-const score = Attempt { tries: [[0], [9, 21], [21], [9]], answer: [9, 21] }
+const monday_solved = attempt_of([[1], hat_and_photo, [22], [10]], answer: hat_and_photo)
 
-fn save_of(round: Round, attempt: Attempt) -> Save {
+fn monday_playing(round: Round, attempt: Attempt) -> Save {
   match round {
-    :scored => Save { tries: attempt.tries, answer: attempt.answer }
+    :scored => save_of(attempt)
     :second => panic("Monday has no other grudge")
-    :practice => Save { tries: score.tries, answer: score.answer, practice: attempt }
+    :practice => save_of(monday_solved, practice: attempt)
   }
 }
 
-fn stored(tab: BrowserTab) -> Save {
-  json.try_decode<Save>(tab.stored(:local, key) else "") else panic("it was saved")
+fn monday_save(tab: BrowserTab) -> Save {
+  json.try_decode<Save>(saved_text(tab, monday) else "") else panic("it was saved")
 }
 
-fn stored_round(tab: BrowserTab, round: Round) -> Attempt {
-  save = stored(tab)
+fn monday_attempt(tab: BrowserTab, round: Round) -> Attempt {
+  save = monday_save(tab)
   if round == :scored { save.scored() } else { save.practice else panic("it was begun") }
 }
 
@@ -76,19 +74,17 @@ test "whatever a tab has missed, a move costs no more than its button said, and 
 ) {
   set_time_limit(120s)
   round = if is_scored { Round.scored } else { :practice }
-  tab = open_blank_tab()
-  tab.store(:local, key, json.encode(save_of(round, attempt_of(shown))))
-  tab.visit("/")
+  tab = open_saved(monday, monday_playing(round, attempt_picking(shown)))
   keep_only(tab, cards_of(chosen))
   (label, cost) = button(move)
   if tab.is_disabled(label) { return }
   quoted = tries_in(tab.texts(css(cost))[0])
 
-  before = attempt_of(newest)
-  tab.store(:local, key, json.encode(save_of(round, before)), is_heard: false)
+  before = attempt_picking(newest)
+  save_unheard(tab, monday, monday_playing(round, before))
   tab.click(label)
-  after = stored_round(tab, round)
-  expect stored(tab) == save_of(round, after)
+  after = monday_attempt(tab, round)
+  expect has_saved(tab, monday, monday_playing(round, after))
   paid = after.tries.size - before.tries.size
   expect after.tries[..before.tries.size] == before.tries
   expect paid <= quoted
@@ -104,49 +100,73 @@ test "whatever a tab has missed, a move costs no more than its button said, and 
   if not was_made { expect after == before }
 
   // A move is only turned away if a try that it counted on has gone.
-  if every pick in shown { newest.has(pick) } { expect after.tries.has(positions_of(chosen)) }
+  if every pick in shown { newest.has(pick) } {
+    expect after.tries.has(positions_of(cards_of(chosen)))
+  }
 }
 
-// How far a morning has got.
-type Stage = hunting | solved | practicing | practiced
+// How far a morning has got. The last four are only for Friday, which has a second hunt.
+type Stage =
+  | unsolved
+  | solved
+  | practicing
+  | practiced
+  | begun
+  | won
+  | given_up
+  | won_and_practicing
 
-fn save_at(stage: Stage) -> Save {
-  begun = Attempt { tries: [[0]] }
+const monday_stages: List<Stage> = [:unsolved, :solved, :practicing, :practiced]
+
+const friday_stages: List<Stage> = [
+  :unsolved, :solved, :begun, :won, :given_up, :won_and_practicing,
+]
+
+fn save_at(morning: Int, stage: Stage) -> Save {
+  solved = if morning == monday { monday_solved } else { friday_solved() }
+  begun = attempt_of([[1]])
+  won = attempt_of(
+    [[1], tassels_and_hen, [11, 13, 21, 25], [9, 11, 13, 21]],
+    answer: tassels_and_hen,
+  )
+
   match stage {
-    :hunting => save_of(:scored, begun)
-    :solved => save_of(:scored, score)
-    :practicing => save_of(:practice, begun)
-    :practiced => save_of(:practice, score)
+    :unsolved => save_of(begun)
+    :solved => save_of(solved)
+    :practicing => save_of(solved, practice: begun)
+    :practiced => save_of(solved, practice: solved)
+    :begun => save_of(solved, second: begun)
+    :won => save_of(solved, second: won)
+    :given_up => save_of(solved, second: begun, practice: begun)
+    :won_and_practicing => save_of(solved, second: won, practice: begun)
   }
 }
 
 // Opens a tab at one stage, and moves the save on to another without the tab's hearing of it.
-fn open_behind(shown: Stage, newest: Stage) -> BrowserTab {
-  tab = open_blank_tab()
-  tab.store(:local, key, json.encode(save_at(shown)))
-  tab.visit("/")
-  tab.store(:local, key, json.encode(save_at(newest)), is_heard: false)
+fn open_behind(morning: Int, shown: Stage, newest: Stage) -> BrowserTab {
+  tab = open_saved(morning, save_at(morning, shown))
+  save_unheard(tab, morning, save_at(morning, newest))
   tab
 }
 
 test "a move is turned away, and says so, unless its round is still being played" {
   set_time_limit(120s)
-  shown = each(Stage.hunting, :practicing)
-  newest = each(Stage.hunting, :solved, :practicing, :practiced)
-  tab = open_behind(shown, newest)
+  shown = each(Stage.unsolved, :practicing)
+  newest = monday_stages[each(0..monday_stages.size)]
+  tab = open_behind(monday, shown, newest)
   keep_only(tab, [10, 22])
   tab.click(each("Replay", "Give as answer"))
   expect says_turned_away(tab) == (newest != shown)
-  expect (stored(tab) == save_at(newest)) == (newest != shown)
+  expect has_saved(tab, monday, save_at(monday, newest)) == (newest != shown)
   expect is_practice(tab) == (newest is :practicing | :practiced)
-  if newest != :hunting { expect stored(tab).scored() == score }
+  if newest != :unsolved { expect monday_save(tab).scored() == monday_solved }
 }
 
 test "Start over in a tab that's behind erases no scored try, and no round that it didn't ask about" {
   set_time_limit(120s)
   shown = each(Stage.solved, :practicing, :practiced)
-  newest = each(Stage.hunting, :solved, :practicing, :practiced)
-  tab = open_behind(shown, newest)
+  newest = monday_stages[each(0..monday_stages.size)]
+  tab = open_behind(monday, shown, newest)
   tab.click("Start over")
   tab.click(if shown == :solved { "Practice" } else { "Erase" })
 
@@ -154,106 +174,74 @@ test "Start over in a tab that's behind erases no scored try, and no round that 
   may_start =
     newest == :solved or newest == shown or (shown == :practicing and newest == :practiced)
   expect says_turned_away(tab) == not may_start
-  expect stored(tab) == if may_start { save_of(:practice, Attempt {}) } else { save_at(newest) }
-}
-
-// How far Friday has got, after the toenails and the socks.
-type Later = unsolved | offered | begun | won | given_up | won_and_practicing
-
-const friday_key = "llama.morning.5"
-const tassels_and_hen: List<Int> = [9, 11, 13, 21, 25]
-
-fn friday_at(stage: Later) -> Save {
-  solved = Save { tries: [[2, 16], [16], [2]], answer: [2, 16] }
-  begun = Attempt { tries: [[0]] }
-  won = Attempt {
-    tries: [[0], [8, 10, 12, 20, 24], [10, 12, 20, 24], [8, 10, 12, 20]],
-    answer: [8, 10, 12, 20, 24],
-  }
-
-  match stage {
-    :unsolved => Save { tries: [[0]] }
-    :offered => solved
-    :begun => Save { ..solved, second: begun }
-    :won => Save { ..solved, second: won }
-    :given_up => Save { ..solved, second: begun, practice: begun }
-    :won_and_practicing => Save { ..solved, second: won, practice: begun }
-  }
-}
-
-fn open_friday_behind(shown: Save, newest: Save) -> BrowserTab {
-  tab = open_friday_saved_as(json.encode(shown))
-  tab.store(:local, friday_key, json.encode(newest), is_heard: false)
-  tab
-}
-
-fn holds(tab: BrowserTab, save: Save) -> Bool {
-  tab.stored(:local, friday_key) == json.encode(save)
+  fresh = save_of(monday_solved, practice: Attempt {})
+  expect has_saved(tab, monday, if may_start { fresh } else { save_at(monday, newest) })
 }
 
 fn has_rosette(tab: BrowserTab) -> Bool { tab.count(css("nav .rosette")) == 1 }
 
 test "a move is only spent in a second hunt if it was meant for one, and that's still open" {
   set_time_limit(120s)
-  shown = each(Later.unsolved, :begun, :given_up)
-  newest = Later.all[each(0..Later.all.size)]
-  tab = open_friday_behind(friday_at(shown), friday_at(newest))
+  shown = each(Stage.unsolved, :begun, :given_up)
+  newest = friday_stages[each(0..friday_stages.size)]
+  tab = open_behind(friday, shown, newest)
   keep_only(tab, tassels_and_hen)
   button = each("Replay", "Give as answer")
   tab.click(button)
   is_made = newest == shown or (shown == :given_up and newest == :won_and_practicing)
-  expect says_turned_away(tab) == not is_made and holds(tab, friday_at(newest)) == not is_made
+  expect says_turned_away(tab) == not is_made
+    and has_saved(tab, friday, save_at(friday, newest)) == not is_made
   has_won = is_made and shown == :begun and button == "Give as answer"
   expect has_rosette(tab) == (has_won or newest is :won | :won_and_practicing)
 }
 
 test "the offer is turned away once the second hunt is over, and keeps another tab's tries" {
-  newest = Later.all[each(0..Later.all.size)]
-  tab = open_friday_behind(friday_at(:offered), friday_at(newest))
+  newest = friday_stages[each(0..friday_stages.size)]
+  tab = open_behind(friday, :solved, newest)
   tab.click(offer)
-  is_open = newest is :offered | :begun
+  is_open = newest is :solved | :begun
   expect is_second_hunt(tab) == is_open and says_turned_away(tab) == not is_open
   if is_open { expect tries(tab) == Int(newest == :begun) }
-  if newest != :offered { expect holds(tab, friday_at(newest)) }
+  if newest != :solved { expect has_saved(tab, friday, save_at(friday, newest)) }
 }
 
 test "Start over in a tab that's behind keeps a rosette, and gives up no hunt that it didn't ask about" {
   set_time_limit(120s)
-  shown = each(Later.offered, :won, :given_up)
-  newest = Later.all[each(0..Later.all.size)]
-  tab = open_friday_behind(friday_at(shown), friday_at(newest))
+  shown = each(Stage.solved, :won, :given_up)
+  newest = friday_stages[each(0..friday_stages.size)]
+  tab = open_behind(friday, shown, newest)
   tab.click("Start over")
   tab.click(if shown == :given_up { "Erase" } else { "Practice" })
   may_start = match newest {
     :unsolved => false
-    :offered | :begun => shown == :offered
+    :solved | :begun => shown == :solved
     :won => true
     :given_up | :won_and_practicing => shown == :given_up
+    :practicing | :practiced => panic("these are only tried on Monday")
   }
 
-  before = friday_at(newest)
+  before = save_at(friday, newest)
   expect says_turned_away(tab) == not may_start
-  expect holds(tab, if may_start { Save { ..before, practice: Attempt {} } } else { before })
+  expect has_saved(
+    tab,
+    friday,
+    if may_start { Save { ..before, practice: Attempt {} } } else { before },
+  )
   expect has_rosette(tab) == (newest is :won | :won_and_practicing)
 }
 
 test "in a second hunt, a move that could now cost more than its button said is turned away" {
-  tab = open_friday_behind(
-    Save { ..friday_at(:offered), second: Attempt { tries: [[8, 10, 12, 20, 24]] } },
-    friday_at(:begun),
-  )
+  tab = open_saved(friday, save_of(friday_solved(), second: attempt_of([tassels_and_hen])))
+  save_unheard(tab, friday, save_at(friday, :begun))
   expect tab.texts(css("#replay-cost, #answer-cost")) == ["free", "up to 2 tries to check"]
   tab.click(each("Replay", "Give as answer"))
-  expect says_turned_away(tab) and holds(tab, friday_at(:begun))
+  expect says_turned_away(tab) and has_saved(tab, friday, save_at(friday, :begun))
 }
 
 // The browser was cleared, and Friday was solved again with her other grudge.
 test "a move that has become old news is turned away, and shows no hum" {
-  tab = open_friday_behind(friday_at(:begun), Save {
-    answer: [8, 10, 12, 20, 24],
-    second: Attempt {},
-  })
-
+  tab = open_saved(friday, save_at(friday, :begun))
+  save_unheard(tab, friday, save_of(attempt_of([], answer: tassels_and_hen), second: Attempt {}))
   keep_only(tab, [3, 7] + tassels_and_hen)
   tab.click(each("Replay", "Give as answer"))
   expect says_turned_away(tab) and headline(tab) == "That's old news, so it costs no try."

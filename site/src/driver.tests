@@ -1,5 +1,8 @@
 // Ways for a page test to play, and to read the page back. Steps are numbered as on the cards.
-import test_tabs { BrowserTab, css, open_blank_tab, role, wait }
+import json
+import test_tabs { BrowserTab, css, open_blank_tab, open_tab, role, wait }
+import ./fixtures { hat_and_photo }
+import ./save { Save }
 
 pub fn card(number: Int) -> Text { css(".cards li:nth-child({number}) button") }
 
@@ -40,9 +43,30 @@ pub fn replay(tab: BrowserTab) {
   wait(10s)
 }
 
+pub fn replay_each_alone(tab: BrowserTab, numbers: [Int]) {
+  for number in numbers {
+    keep_only(tab, [number])
+    replay(tab)
+  }
+}
+
 pub fn answer(tab: BrowserTab, numbers: [Int]) {
   keep_only(tab, numbers)
   tab.click("Give as answer")
+}
+
+// Opens a morning, and gives this answer at once.
+pub fn solve(morning: Int, numbers: [Int]) -> BrowserTab {
+  tab = open_tab("/?morning={morning}")
+  answer(tab, numbers)
+  tab
+}
+
+// Solves a morning, and begins its second hunt.
+pub fn hunt_again(morning: Int, first_answer: [Int]) -> BrowserTab {
+  tab = solve(morning, first_answer)
+  tab.click(offer)
+  tab
 }
 
 // Starts over, from the result that counts.
@@ -53,7 +77,7 @@ pub fn begin_practice(tab: BrowserTab) {
 
 // Solves Monday in 3 tries, for three tassels, and begins a practice round.
 pub fn practice_monday(tab: BrowserTab) {
-  answer(tab, [10, 22])
+  answer(tab, hat_and_photo)
   begin_practice(tab)
 }
 
@@ -83,9 +107,27 @@ pub fn challenge(tab: BrowserTab) -> Text {
 // The question's title and its detail.
 pub fn question(tab: BrowserTab) -> List<Text> { tab.texts(css("dialog h2, dialog p")) }
 
-pub fn open_friday_saved_as(text: Str) -> BrowserTab {
+pub fn save_key(morning: Int) -> Text { "llama.morning.{morning}" }
+
+pub fn saved_text(tab: BrowserTab, morning: Int) -> Text? { tab.stored(:local, save_key(morning)) }
+
+pub fn has_saved(tab: BrowserTab, morning: Int, save: Save) -> Bool {
+  saved_text(tab, morning) == json.encode(save)
+}
+
+pub fn open_saved(morning: Int, save: Save) -> BrowserTab {
+  open_saved_text(morning, json.encode(save))
+}
+
+// Only for a test of the stored layout. Any other builds its save with fixtures.tests.
+pub fn open_saved_text(morning: Int, text: Str) -> BrowserTab {
   tab = open_blank_tab()
-  tab.store(:local, "llama.morning.5", text)
-  tab.visit("/?morning=5")
+  tab.store(:local, save_key(morning), text)
+  tab.visit("/?morning={morning}")
   tab
+}
+
+// Saves as another tab would while this one is asleep, and so leaves this one behind.
+pub fn save_unheard(tab: BrowserTab, morning: Int, save: Save) {
+  tab.store(:local, save_key(morning), json.encode(save), is_heard: false)
 }

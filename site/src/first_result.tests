@@ -1,22 +1,20 @@
 // Looking back from practice at the result that was scored.
 import test_tabs { BrowserTab, css, open_tab }
 import ./driver {
-  answer, begin_practice, challenge, efforts, headline, is_practice, keep_only, kept, offer, panels,
-  practice_monday, recap_lines, replay, search_rows, tries,
+  answer, begin_practice, challenge, efforts, headline, hunt_again, is_practice, keep_only, kept,
+  offer, panels, practice_monday, recap_lines, replay, saved_text, search_rows, solve, tries,
 }
+import ./fixtures { friday, tassels_and_hen, toenails_and_socks }
 
 with test_tabs
 
-const friday_key = "llama.morning.5"
-
 test "once the second hunt is given up, the first result shows what it held back" {
-  tab = open_tab("/?morning=5")
-  answer(tab, [3, 17])
+  tab = solve(friday, toenails_and_socks)
   begin_practice(tab)
   keep_only(tab, [3])
   replay(tab)
   keep_only(tab, [9, 11])
-  saved = tab.stored(:local, friday_key)
+  saved = saved_text(tab, friday)
   tab.click("First result")
   expect panels(tab) == [3, 17] and efforts(tab)[0] == "3 tries, to get down to 2 steps"
   expect search_rows(tab) == 18 and tab.texts(css(".offer")) == ["You gave up the second hunt."]
@@ -29,14 +27,12 @@ test "once the second hunt is given up, the first result shows what it held back
 
   tab.click("Back to practice")
   expect is_practice(tab) and tries(tab) == 1 and kept(tab) == [9, 11]
-  expect tab.stored(:local, friday_key) == saved
+  expect saved_text(tab, friday) == saved
 }
 
 test "after a won second hunt, the first result has both comics, and a reload opens on practice" {
-  tab = open_tab("/?morning=5")
-  answer(tab, [3, 17])
-  tab.click(offer)
-  answer(tab, [9, 11, 13, 21, 25])
+  tab = hunt_again(friday, toenails_and_socks)
+  answer(tab, tassels_and_hen)
   begin_practice(tab)
   tab.click("First result")
   expect panels(tab) == [3, 17, 9, 11, 13, 21, 25] and tab.is_visible("You earned a gold rosette.")
@@ -51,8 +47,7 @@ test "after a won second hunt, the first result has both comics, and a reload op
 }
 
 test "a practice result leads to the first result, and back" {
-  tab = open_tab("/?morning=3")
-  answer(tab, [2, 4, 7])
+  tab = solve(3, [2, 4, 7])
   begin_practice(tab)
   answer(tab, [9, 20, 27])
   tab.click("First result")
@@ -110,13 +105,10 @@ table last_word(ending: Ending) -> Str {
 }
 
 fn play_to(ending: Ending) -> BrowserTab {
-  tab = open_tab(if ending == :no_other { "/?morning=3" } else { "/?morning=5" })
-  answer(tab, if ending == :no_other { [2, 4, 7] } else { [3, 17] })
-  if ending is :begun | :won {
-    tab.click(offer)
-    answer(tab, if ending == :won { [9, 11, 13, 21, 25] } else { [1] })
-  }
-
+  if ending == :no_other { return solve(3, [2, 4, 7]) }
+  if ending == :offered { return solve(friday, toenails_and_socks) }
+  tab = hunt_again(friday, toenails_and_socks)
+  answer(tab, if ending == :won { tassels_and_hen } else { [1] })
   if ending == :begun { tab.click("First result") }
   tab
 }
@@ -143,7 +135,7 @@ test "whatever is played after it, the scored result can be seen whole, in one t
   if practice != :untouched { answer(tab, [1]) }
   if practice == :tried { keep_only(tab, [1, 2]) }
   if practice == :solved {
-    answer(tab, if ending == :no_other { [9, 20, 27] } else { [3, 17] })
+    answer(tab, if ending == :no_other { [9, 20, 27] } else { toenails_and_socks })
   }
 
   other = open_tab(tab.address())

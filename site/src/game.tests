@@ -1,5 +1,5 @@
 import test_tabs { css, open_blank_tab, open_tab, wait }
-import ./driver { click_step, detail, headline, keep_only, kept, marks, replay, tries }
+import ./driver { answer, click_step, detail, headline, keep_only, kept, marks, replay, tries }
 
 with test_tabs
 
@@ -88,8 +88,7 @@ test "an answer with a step to spare is turned down, and says which" {
 
 test "an answer after which she stands is turned down" {
   tab = open_tab("/")
-  keep_only(tab, [3, 10])
-  tab.click("Give as answer")
+  answer(tab, [3, 10])
   expect detail(tab) == "She stands, and an answer has to make her sit. Checking took 1 try."
   expect tab.is_disabled("Give as answer") and tab.count(css(".cards")) == 1
 }

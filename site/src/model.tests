@@ -3,8 +3,8 @@
 import random { Rng }
 import test_tabs { BrowserTab, css, open_tab }
 import ./driver {
-  click_step, detail, headline, keep_only, is_practice, is_second_hunt, kept, marks, offer,
-  recap_lines, replay, tries,
+  click_step, detail, efforts, headline, is_practice, is_second_hunt, keep_only, kept, marks, offer,
+  panels, recap_lines, replay, tries,
 }
 
 with test_tabs
@@ -216,7 +216,7 @@ const how_it_went: List<Text> = [
 
 fn expect_result(tab: BrowserTab, model: Model, answer: [Int], score: Score) {
   effort = "{model.tried.size} tries, to get down to {answer.size} steps"
-  expect tab.texts(css(".effort p")) == [effort, "18 tries, to get down to 2 steps"]
+  expect efforts(tab) == [effort, "18 tries, to get down to 2 steps"]
   for place in [".award", "nav"] { expect tab.count(css("{place} .earned")) == score.tassels() }
   expect is_practice(tab) == (model.score is not none)
   if model.score is not none {
@@ -225,7 +225,7 @@ fn expect_result(tab: BrowserTab, model: Model, answer: [Int], score: Score) {
       == ["{score.tries} tries, to get down to {score.steps} steps, for {tassels_earned}"]
   }
 
-  expect tab.texts(css(".caption")).filter_map(text => text.cut('.').0.to_int()) == answer
+  expect panels(tab) == answer
   expect tab.has_text(css(".moral"), if answer.has(hen) { "chicken" } else { "pedicure" })
 
   // Friday's scored result always leaves a second hunt open.
@@ -366,8 +366,8 @@ fn expect_both_comics(tabs: [BrowserTab], model: Model, answer: [Int]) {
   score = model.score else panic("the first hunt was solved")
   (first, search_tries) = if model.known == socks { (short_cause, 29) } else { (long_cause, 18) }
   for tab in tabs {
-    expect tab.texts(css(".caption")).filter_map(text => text.cut('.').0.to_int()) == first + answer
-    expect tab.texts(css(".effort p")).filter_map(text => text.cut(' ').0.to_int())
+    expect panels(tab) == first + answer
+    expect efforts(tab).filter_map(text => text.cut(' ').0.to_int())
       == [score.tries, 18, model.tried.size, search_tries]
     expect tab.count(css("nav .earned")) == score.tassels() and tab.count(css("nav .rosette")) == 1
     expect tab.count(css("nav .gold")) == Int(model.tried.size < search_tries)

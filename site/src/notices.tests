@@ -1,10 +1,16 @@
 // What the page says when something has gone wrong, and where it says it.
+import json
 import random
 import test_tabs { BrowserTab, css, open_tab, wait }
 import ./driver {
-  answer, keep_only, offer, open_friday_saved_as, replay, says_turned_away, says_unsaved, scroll,
-  tries,
+  answer, keep_only, offer, open_saved, replay, save_unheard, saved_text, says_turned_away,
+  says_unsaved, scroll, tries,
 }
+import ./fixtures {
+  attempt_of, friday, friday_solved, hat_and_photo, misses, save_of, tassels_and_hen,
+  toenails_and_socks,
+}
+import ./save { Save }
 
 with test_tabs
 
@@ -38,7 +44,7 @@ test "with storage full, the board and the result say so after every move, and c
   replay(tab)
   expect_controls_uncovered(tab)
   expect says_unsaved(tab)
-  answer(tab, [10, 22])
+  answer(tab, hat_and_photo)
   expect_uncovered(tab, ".actions, hgroup, .effort p")
   expect says_unsaved(tab) and tab.is_visible("Monday, 3 tassels")
 }
@@ -57,7 +63,7 @@ test "the words go once a save works, and that has the earlier try too" {
 test "a printout of an unsaved result has the comic, and not the words" {
   tab = open_tab("/")
   tab.set_storage_full(true)
-  answer(tab, [10, 22])
+  answer(tab, hat_and_photo)
   expect says_unsaved(tab)
   tab.set_printing(true)
   expect not says_unsaved(tab)
@@ -68,7 +74,7 @@ test "going Back while Start over is asking covers nothing, and erases nothing" 
   tab = open_tab("/?morning=2")
   tab.resize(375, 667)
   tab.click("Monday, 0 tassels")
-  answer(tab, [10, 22])
+  answer(tab, hat_and_photo)
   tab.click("Start over")
   tab.back()
   wait(1s)
@@ -76,8 +82,6 @@ test "going Back while Start over is asking covers nothing, and erases nothing" 
   expect_controls_uncovered(tab)
   expect tab.is_visible("Monday, 3 tassels")
 }
-
-const friday_key = "llama.morning.5"
 
 // Makes a move that's on the screen, or goes to another screen of the same morning.
 fn play(tab: BrowserTab, choice: Int) {
@@ -94,10 +98,10 @@ fn play(tab: BrowserTab, choice: Int) {
 }
 
 fn cause_to_find(tab: BrowserTab) -> List<Int> {
-  if tab.count(css(".known")) == 1 { [9, 11, 13, 21, 25] } else { [3, 17] }
+  if tab.count(css(".known")) == 1 { tassels_and_hen } else { toenails_and_socks }
 }
 
-fn saved_moves(tab: BrowserTab) -> Text { tab.stored(:local, friday_key) else `{"tries":[]}` }
+fn saved_moves(tab: BrowserTab) -> Text { saved_text(tab, friday) else json.encode(Save {}) }
 
 // The twin makes the same moves in a browser that always has room, so it has what should be saved.
 test "a board or a result says that it's unsaved exactly when a move would be lost" {
@@ -119,8 +123,8 @@ type Trouble = unsaved | turned_away | question_left | stray_unsaved | copied
 
 // The long notebook lets the buttons scroll right up the screen.
 fn open_in_trouble(trouble: Trouble, width: Int, height: Int) -> BrowserTab {
-  misses = List.filled_by(20, i => "[{i % 4},{4 + i / 4}]").join(",")
-  tab = open_friday_saved_as(`{"answer":[2,16],"practice":{"tries":[` + misses + `]}}`)
+  notebook = attempt_of(misses(20))
+  tab = open_saved(friday, save_of(friday_solved(), practice: notebook))
   tab.resize(width, height)
   match trouble {
     :unsaved => {
@@ -130,13 +134,13 @@ fn open_in_trouble(trouble: Trouble, width: Int, height: Int) -> BrowserTab {
     }
     :turned_away => {
       tab.click("Try 1: stood after 2 steps")
-      tab.store(:local, friday_key, `{"tries":[` + misses + `]}`, is_heard: false)
+      save_unheard(tab, friday, save_of(notebook))
       tab.click("Replay")
       expect says_turned_away(tab)
     }
     :question_left => {
       tab.click("Monday, 0 tassels")
-      answer(tab, [10, 22])
+      answer(tab, hat_and_photo)
       tab.click("Start over")
       tab.back()
     }

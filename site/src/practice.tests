@@ -1,22 +1,16 @@
 // A morning is scored once, and whatever is played after that is practice.
-import test_tabs { BrowserTab, css, open_tab }
+import test_tabs { css, open_tab }
+import ./attempt { Attempt }
 import ./driver {
-  answer, begin_practice, challenge, headline, is_practice, keep_only, kept, open_friday_saved_as,
-  practice_monday, question, replay, says_turned_away, tries,
+  answer, begin_practice, challenge, efforts, has_saved, headline, is_practice, keep_only, kept,
+  open_saved_text, practice_monday, question, replay, replay_each_alone, save_unheard,
+  says_turned_away, solve, tries,
+}
+import ./fixtures {
+  attempt_of, friday, hat_and_photo, monday, save_of, tassels_and_hen, toenails_and_socks,
 }
 
 with test_tabs
-
-const monday_key = "llama.morning.1"
-
-fn replay_each_alone(tab: BrowserTab, numbers: [Int]) {
-  for number in numbers {
-    keep_only(tab, [number])
-    replay(tab)
-  }
-}
-
-fn own_effort(tab: BrowserTab) -> Text { tab.texts(css(".effort p"))[0] }
 
 test "an unsolved morning has no Start over, and every try counts" {
   tab = open_tab("/")
@@ -26,8 +20,8 @@ test "an unsolved morning has no Start over, and every try counts" {
   expect tries(tab) == 1 and not tab.is_visible("Start over")
   tab.reload()
   expect tries(tab) == 1 and not tab.is_visible("Start over") and not is_practice(tab)
-  answer(tab, [10, 22])
-  expect own_effort(tab) == "4 tries, to get down to 2 steps" and not is_practice(tab)
+  answer(tab, hat_and_photo)
+  expect efforts(tab)[0] == "4 tries, to get down to 2 steps" and not is_practice(tab)
   expect tab.is_visible("Monday, 3 tassels") and tab.is_visible("Start over")
 }
 
@@ -35,11 +29,11 @@ test "a known answer doesn't better the score, the tassels or the challenge" {
   set_time_limit(120s)
   tab = open_tab("/")
   replay_each_alone(tab, [1, 2, 3, 4, 5, 6, 7, 8, 9, 10, 12, 13, 16, 20, 22, 25, 28, 30])
-  answer(tab, [10, 22])
-  expect own_effort(tab) == "19 tries, to get down to 2 steps"
+  answer(tab, hat_and_photo)
+  expect efforts(tab)[0] == "19 tries, to get down to 2 steps"
   expect tab.is_visible("You tied with the search.") and tab.is_visible("Monday, 2 tassels")
   begin_practice(tab)
-  answer(tab, [10, 22])
+  answer(tab, hat_and_photo)
   for is_reloaded in [false, true] {
     if is_reloaded { tab.reload() }
     expect tab.texts(css("hgroup p"))
@@ -47,8 +41,7 @@ test "a known answer doesn't better the score, the tassels or the challenge" {
     expect tab.texts(css(".scores h3"))
       == ["The score that counts", "You, in practice", "The search"]
     expect tab.texts(css(".counted")) == ["19 tries, to get down to 2 steps, for 2 tassels"]
-    expect tab.texts(css(".effort p"))
-      == ["3 tries, to get down to 2 steps", "19 tries, to get down to 2 steps"]
+    expect efforts(tab) == ["3 tries, to get down to 2 steps", "19 tries, to get down to 2 steps"]
     expect tab.texts(css(".effort:nth-child(2) .ending")) == ["sat", "stood", "stood"]
     expect tab.count(css(".award .earned")) == 2 and tab.is_visible("Monday, 2 tassels")
     expect challenge(tab).starts_with("I took 19 tries")
@@ -61,14 +54,14 @@ test "a known answer doesn't better the score, the tassels or the challenge" {
 test "Friday's other grudge can be looked for in practice, and has its own comic" {
   tab = open_tab("/?morning=5")
   replay_each_alone(tab, [1, 2])
-  answer(tab, [9, 11, 13, 21, 25])
-  expect own_effort(tab) == "5 tries, to get down to 5 steps"
+  answer(tab, tassels_and_hen)
+  expect efforts(tab)[0] == "5 tries, to get down to 5 steps"
   expect tab.is_visible("Friday, 2 tassels")
   expect tab.has_text(css(".award .missed"), "As short as the search's")
   begin_practice(tab)
   expect is_practice(tab) and tries(tab) == 0 and kept(tab).size == 30
   expect tab.is_visible("Friday, 2 tassels")
-  answer(tab, [3, 17])
+  answer(tab, toenails_and_socks)
   expect tab.texts(css(".caption"))
     == ["3. Trim her toenails", "17. Pull on her socks", "And so she sat."]
   expect tab.has_text(css("hgroup p"), "Thirty steps came down to 2.")
@@ -80,29 +73,29 @@ test "a shorter answer in fewer tries, in practice, leaves a morning with its on
   set_time_limit(120s)
   tab = open_tab("/?morning=5")
   replay_each_alone(tab, [1, 2, 3, 4, 5, 6, 7, 9, 10, 11, 12, 14, 16, 17, 18, 22])
-  answer(tab, [9, 11, 13, 21, 25])
+  answer(tab, tassels_and_hen)
   expect tab.texts(css(".award h3")) == ["The search beat you by 1 try."]
   expect tab.texts(css(".award li:not(.missed)")) == ["Earned: Found a cause"]
   begin_practice(tab)
-  answer(tab, [3, 17])
+  answer(tab, toenails_and_socks)
   expect tab.texts(css(".counted")) == ["19 tries, to get down to 5 steps, for 1 tassel"]
 }
 
 test "an unsolved save from before there was practice is a scored hunt" {
-  tab = open_friday_saved_as(`{"tries":[[2,16,29],[2]],"answer":null}`)
+  tab = open_saved_text(friday, `{"tries":[[2,16,29],[2]],"answer":null}`)
   expect tries(tab) == 2 and not tab.is_visible("Start over") and not is_practice(tab)
-  answer(tab, [3, 17])
-  expect own_effort(tab) == "4 tries, to get down to 2 steps"
+  answer(tab, toenails_and_socks)
+  expect efforts(tab)[0] == "4 tries, to get down to 2 steps"
   expect tab.is_visible("Friday, 3 tassels")
 }
 
 test "a solved save from before there was practice is the score, and outlasts a Start over" {
-  tab = open_friday_saved_as(`{"tries":[[2,16,29],[2],[2,16],[16]],"answer":[2,16]}`)
-  expect own_effort(tab) == "4 tries, to get down to 2 steps" and not is_practice(tab)
+  tab = open_saved_text(friday, `{"tries":[[2,16,29],[2],[2,16],[16]],"answer":[2,16]}`)
+  expect efforts(tab)[0] == "4 tries, to get down to 2 steps" and not is_practice(tab)
   expect tab.is_visible("Friday, 3 tassels")
   begin_practice(tab)
   tab.reload()
-  answer(tab, [9, 11, 13, 21, 25])
+  answer(tab, tassels_and_hen)
   expect tab.texts(css(".counted")) == ["4 tries, to get down to 2 steps, for 3 tassels"]
   expect tab.is_visible("Friday, 3 tassels")
 }
@@ -110,19 +103,20 @@ test "a solved save from before there was practice is the score, and outlasts a 
 test "an answer that could cost one try more than its button said is turned away" {
   tab = open_tab("/")
   practice_monday(tab)
-  empty_round = tab.stored(:local, monday_key) else panic("it was saved")
+  solved = attempt_of([hat_and_photo, [22], [10]], answer: hat_and_photo)
+  empty_round = save_of(solved, practice: Attempt {})
+  expect has_saved(tab, monday, empty_round)
   keep_only(tab, [10, 22])
   replay(tab)
   expect tab.texts(css("#answer-cost")) == ["up to 2 tries to check"]
-  tab.store(:local, monday_key, empty_round, is_heard: false)
+  save_unheard(tab, monday, empty_round)
   tab.click("Give as answer")
-  expect tab.stored(:local, monday_key) == empty_round and says_turned_away(tab)
+  expect has_saved(tab, monday, empty_round) and says_turned_away(tab)
   expect tries(tab) == 0 and tab.texts(css("#answer-cost")) == ["up to 3 tries to check"]
 }
 
 test "each Start over asks about just what it will do" {
-  tab = open_tab("/")
-  answer(tab, [10, 22])
+  tab = solve(monday, hat_and_photo)
   tab.click("Start over")
   expect question(tab) == [
     "Start over, for practice?",
@@ -147,7 +141,7 @@ test "each Start over asks about just what it will do" {
 
 test "a yes to practice doesn't erase a round that another tab began behind the question" {
   (first, second) = (open_tab("/"), open_tab("/"))
-  answer(first, [10, 22])
+  answer(first, hat_and_photo)
   first.click("Start over")
   begin_practice(second)
   answer(second, [1])
@@ -180,6 +174,6 @@ test "practice keeps the score on show when storage is full" {
   tab.set_storage_full(true)
   answer(tab, [1])
   practice_monday(tab)
-  answer(tab, [10, 22])
+  answer(tab, hat_and_photo)
   expect tab.texts(css(".counted")) == ["4 tries, to get down to 2 steps, for 3 tassels"]
 }

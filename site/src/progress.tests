@@ -1,7 +1,11 @@
 import test_tabs { css, open_tab, wait }
 import ./driver {
-  answer, begin_practice, detail, headline, is_practice, keep_only, kept, practice_monday, replay,
-  says_turned_away, tries,
+  answer, begin_practice, detail, efforts, has_saved, headline, is_practice, keep_only, kept,
+  practice_monday, replay, save_key, save_unheard, saved_text, says_turned_away, tries,
+}
+import ./fixtures {
+  attempt_of, friday, friday_solved, hat_and_photo, misses, monday, save_of, tassels_and_hen,
+  toenails_and_socks,
 }
 
 with test_tabs
@@ -14,8 +18,7 @@ test "a reload keeps the notebook, and goes back to the shortest sit" {
   replay(tab)
   tab.reload()
   expect tries(tab) == 2 and kept(tab) == [1, 10, 22]
-  keep_only(tab, [10, 22])
-  tab.click("Give as answer")
+  answer(tab, hat_and_photo)
   tab.reload()
   expect tab.texts(css(".award h3")) == ["You beat the search by 15 tries."]
 }
@@ -48,8 +51,7 @@ test "starting over asks first, whether it begins practice or erases a solved ro
   yes = each("Practice", "Erase")
   tab = open_tab("/")
   if yes == "Erase" { practice_monday(tab) }
-  keep_only(tab, [10, 22])
-  tab.click("Give as answer")
+  answer(tab, hat_and_photo)
   tab.click("Start over")
   tab.click("Cancel")
   expect tab.is_visible("Why Dolores sat")
@@ -64,7 +66,7 @@ test "nothing but a yes erases a notebook, and no key spends a try behind the qu
   tab.click("First half")
   replay(tab)
   keep_only(tab, [10, 22])
-  before = tab.stored(:local, "llama.morning.1")
+  before = saved_text(tab, monday)
   tab.click("Start over")
   expect tab.count(css("dialog")) == 1
   tab.press("r")
@@ -76,17 +78,17 @@ test "nothing but a yes erases a notebook, and no key spends a try behind the qu
 
   wait(10s)
   expect tab.count(css("dialog")) == 0 and tries(tab) == 1
-  expect tab.stored(:local, "llama.morning.1") == before
+  expect saved_text(tab, monday) == before
 }
 
 test "starting over erases that morning's round in every tab, and no score or other morning's round" {
   (first, second) = (open_tab("/?morning=5"), open_tab("/"))
-  answer(first, [3, 17])
+  answer(first, toenails_and_socks)
   begin_practice(first)
   answer(first, [1])
   first.click("Monday, 0 tassels")
   practice_monday(first)
-  answer(first, [10, 22])
+  answer(first, hat_and_photo)
   expect second.is_visible("Why Dolores sat") and is_practice(second)
   first.click("Start over")
   first.click("Erase")
@@ -111,14 +113,13 @@ test "erasing in one tab takes back what the other was showing of a try" {
 
 test "the game goes on if the save is unreadable, or storage is full" {
   tab = open_tab("/")
-  tab.store(:local, "llama.morning.1", "not what was saved")
+  tab.store(:local, save_key(monday), "not what was saved")
   tab.reload()
   tab.set_storage_full(true)
   tab.click("First half")
   replay(tab)
   expect headline(tab) == "She stands, after 15 steps."
-  keep_only(tab, [10, 22])
-  tab.click("Give as answer")
+  answer(tab, hat_and_photo)
   expect tab.texts(css(".award h3")) == ["You beat the search by 15 tries."]
 }
 
@@ -128,8 +129,7 @@ test "a save keeps its name and its layout" {
   tab.store(:local, "llama.morning.5", `{"tries":[[2,16,29],[2]],"answer":null}`)
   tab.reload()
   expect tries(tab) == 2 and kept(tab) == [3, 17, 30]
-  keep_only(tab, [3, 17])
-  tab.click("Give as answer")
+  answer(tab, toenails_and_socks)
   expect tab.stored(:local, "llama.morning.5")
     == `{"tries":[[2,16,29],[2],[2,16],[16]],"answer":[2,16]}`
 }
@@ -138,7 +138,7 @@ test "a try from another tab that hasn't been heard of yet is kept, and isn't pa
   (button, expected) = each(("Replay", "2 tries"), ("Give as answer", "3 tries"))
   tab = open_tab("/")
   keep_only(tab, [10, 22])
-  tab.store(:local, "llama.morning.1", `{"tries":[[9],[9,21]]}`, is_heard: false)
+  save_unheard(tab, monday, save_of(attempt_of([[10], [10, 22]])))
   expect tries(tab) == 0
   tab.click(button)
   wait(10s)
@@ -149,29 +149,23 @@ test "a try from another tab that hasn't been heard of yet is kept, and isn't pa
 // Either move would cost a tassel: the replay is an eighteenth try, and the answer is the long one.
 test "a tab that hasn't heard that the morning is solved doesn't change its score" {
   tab = open_tab("/?morning=5")
-  keep_only(tab, [9, 11, 13, 21, 25])
-  misses = [1, 2, 3, 4, 5, 6, 8, 9, 10, 11, 13, 15, 16, 17].map(at => "[0,{at}]")
-  solved = `{"tries":[` + misses.join(",") + `,[2,16],[16],[2]],"answer":[2,16]}`
-  tab.store(:local, "llama.morning.5", solved, is_heard: false)
+  keep_only(tab, tassels_and_hen)
+  solved = save_of(friday_solved(after: misses(14)))
+  save_unheard(tab, friday, solved)
   tab.click(each("Replay", "Give as answer"))
-  expect tab.stored(:local, "llama.morning.5") == solved
-  expect tab.texts(css(".effort p"))[0] == "17 tries, to get down to 2 steps"
+  expect has_saved(tab, friday, solved)
+  expect efforts(tab)[0] == "17 tries, to get down to 2 steps"
   expect tab.is_visible("Friday, 3 tassels") and says_turned_away(tab)
 }
 
 test "a replay on a morning that was solved meanwhile shows the comic, and says why" {
   tab = open_tab("/?morning=5")
-  keep_only(tab, [9, 11, 13, 21, 25])
-  tab.store(
-    :local,
-    "llama.morning.5",
-    `{"tries":[[2,16],[16],[2]],"answer":[2,16]}`,
-    is_heard: false,
-  )
+  keep_only(tab, tassels_and_hen)
+  save_unheard(tab, friday, save_of(friday_solved()))
   replay(tab)
   expect tab.texts(css(".caption"))
     == ["3. Trim her toenails", "17. Pull on her socks", "And so she sat."]
-  expect tab.texts(css(".effort p"))[0] == "3 tries, to get down to 2 steps"
+  expect efforts(tab)[0] == "3 tries, to get down to 2 steps"
   expect tab.count(css(".award .earned")) == 3 and says_turned_away(tab)
 }
 
@@ -179,7 +173,7 @@ test "that a move was turned away is said until it's dismissed, or there's anoth
   tab = open_tab("/")
   keep_only(tab, [10, 22])
   replay(tab)
-  tab.store(:local, "llama.morning.1", `{"tries":[]}`, is_heard: false)
+  save_unheard(tab, monday, Save {})
   tab.click("Replay")
   wait(10m)
   expect says_turned_away(tab)
@@ -190,10 +184,9 @@ test "that a move was turned away is said until it's dismissed, or there's anoth
 
 test "a free move isn't charged for in a tab that hasn't heard of an erase" {
   tab = open_tab("/")
-  keep_only(tab, [10, 12, 22])
-  tab.click("Give as answer")
+  answer(tab, [10, 12, 22])
   expect tab.texts(css("#replay-cost, #answer-cost")) == ["free", "free"]
-  tab.store(:local, "llama.morning.1", `{"tries":[]}`, is_heard: false)
+  save_unheard(tab, monday, Save {})
   tab.click(each("Replay", "Give as answer"))
   expect headline(tab) == "3 steps, not tried yet." and tries(tab) == 0
   expect tab.texts(css("#replay-cost, #answer-cost")) == ["1 try", "up to 4 tries to check"]
@@ -203,7 +196,7 @@ test "a free move isn't charged for in a tab that hasn't heard of an erase" {
 test "a refusal doesn't count another tab's tries as its own" {
   tab = open_tab("/")
   keep_only(tab, [3, 10])
-  tab.store(:local, "llama.morning.1", `{"tries":[[0],[1],[2],[3]]}`, is_heard: false)
+  save_unheard(tab, monday, save_of(attempt_of([[1], [2], [3], [4]])))
   tab.click("Give as answer")
   expect detail(tab) == "She stands, and an answer has to make her sit. Checking took 1 try."
   expect tries(tab) == 5
@@ -216,7 +209,7 @@ test "the news that a move was turned away is in view, and doesn't hide the new 
   tab.resize(width, height)
   keep_only(tab, [10, 22])
   replay(tab)
-  tab.store(:local, "llama.morning.1", `{"tries":[]}`, is_heard: false)
+  save_unheard(tab, monday, Save {})
   tab.click("Replay")
   wait(1s)
   box = tab.bounding_box(css(".toast"))

@@ -1,10 +1,12 @@
+import ./fixtures { hat_and_photo, routine_of, tassels_and_hen }
 import ./library
 
 const monday = library.story(1).morning
-const hat_and_photo = Routine.keeping([9, 21])
-const hat = Routine.keeping([9])
-const photo = Routine.keeping([21])
+const cause = routine_of(hat_and_photo)
+const hat = routine_of([10])
+const photo = routine_of([22])
 
+// These saves are written out to pin the stored layout, which counts steps from 0.
 const solved_text = `{"tries":[[9,21],[21],[9]],"answer":[9,21]}`
 
 fn load(text: Str) -> Save { json.try_decode<Save>(text) else panic("it's a save") }
@@ -43,9 +45,9 @@ test "an unsolved morning can't be started over" {
 test "a move that was meant for the other round is turned away" {
   var practice = practicing([]), scored = Save {}
   expect not practice.replay(monday, hat, Quote { round: :scored, tries: 9 })
-  expect practice.submit(monday, hat_and_photo, Quote { round: :scored, tries: 9 }) is none
+  expect practice.submit(monday, cause, Quote { round: :scored, tries: 9 }) is none
   expect not scored.replay(monday, hat, Quote { round: :practice, tries: 9 })
-  expect scored.submit(monday, hat_and_photo, Quote { round: :practice, tries: 9 }) is none
+  expect scored.submit(monday, cause, Quote { round: :practice, tries: 9 }) is none
 }
 
 test "starting over only erases the round that was agreed to" {
@@ -59,19 +61,19 @@ test "starting over only erases the round that was agreed to" {
 
 test "practice that's written into an unsolved save hides no try from the score" {
   var save = load(`{"tries":[[0]],"answer":[0],"practice":{"tries":[[9,21],[21],[9]]}}`)
-  expect save.submit(monday, hat_and_photo, Quote { round: :scored, tries: 3 })?.cost == 3
+  expect save.submit(monday, cause, Quote { round: :scored, tries: 3 })?.cost == 3
   expect save.round(monday) == :scored and save.scored_notebook(monday).tries() == 4
 }
 
 const friday = library.story(5).morning
-const tassels_and_hen = Routine.keeping([8, 10, 12, 20, 24])
+const other_cause = routine_of(tassels_and_hen)
 const in_second = Quote { round: :second, tries: 9 }
 
 const friday_text = `{"tries":[[2,16],[16],[2]],"answer":[2,16]}`
 
 fn hunting_again() -> Save {
   var save = load(friday_text)
-  expect save.take_offer(friday) and save.replay(friday, Routine.keeping([0]), in_second)
+  expect save.take_offer(friday) and save.replay(friday, routine_of([1]), in_second)
   save
 }
 
@@ -95,7 +97,7 @@ test "a second hunt is only open on a solved morning with another grudge, and no
 test "taking the offer again keeps its tries, and a win is final" {
   var save = hunting_again()
   expect save.take_offer(friday)
-  expect save.submit(friday, tassels_and_hen, in_second)?.verdict == :accepted
+  expect save.submit(friday, other_cause, in_second)?.verdict == :accepted
   expect not save.take_offer(friday) and not save.replay(friday, hat, in_second)
   expect save.start_over(friday, each(Consent.practice, :give_up))
   won = save.second_score(friday) else panic("it's won")
@@ -108,7 +110,7 @@ test "an open second hunt is only given up by a yes to that, and practice can't 
   expect not save.start_over(friday, :practice)
   expect not save.start_over(friday, :erase(save.notebook(friday)))
   expect save.start_over(friday, :give_up) and not save.take_offer(friday)
-  expect save.submit(friday, tassels_and_hen, in_second) is none
-  expect save.submit(friday, tassels_and_hen, Quote { round: :practice, tries: 3 })?.cost == 3
+  expect save.submit(friday, other_cause, in_second) is none
+  expect save.submit(friday, other_cause, Quote { round: :practice, tries: 3 })?.cost == 3
   expect save.second_score(friday) is none
 }

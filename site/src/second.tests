@@ -1,30 +1,24 @@
 // The hunt for her other grudge.
 import test_tabs { BrowserTab, css, open_tab, wait }
+import ./attempt { Attempt }
 import ./driver {
-  answer, begin_practice, challenge, click_step, detail, efforts, headline, is_practice,
-  is_second_hunt, keep_only, kept, marks, offer, open_friday_saved_as, panels, question, replay,
-  says_turned_away, search_rows, tries,
+  answer, begin_practice, challenge, click_step, detail, efforts, has_saved, headline, hunt_again,
+  is_practice, is_second_hunt, keep_only, kept, marks, offer, open_saved, open_saved_text, panels,
+  question, replay, save_unheard, says_turned_away, search_rows, solve, tries,
+}
+import ./fixtures {
+  attempt_of, friday, friday_solved, misses, save_of, tassels_and_hen, toenails_and_socks,
 }
 
 with test_tabs
 
-const toenails_and_socks: List<Int> = [3, 17]
-const tassels_and_hen: List<Int> = [9, 11, 13, 21, 25]
 const old_news = "That's old news, so it costs no try."
 const shortest = "Back to the shortest sit"
-
-fn hunt_again(morning: Int, first_answer: [Int]) -> BrowserTab {
-  tab = open_tab("/?morning={morning}")
-  answer(tab, first_answer)
-  tab.click(offer)
-  tab
-}
 
 fn answer_cost(tab: BrowserTab) -> Text { tab.texts(css("#answer-cost")).join("") }
 
 test "the offer hides the search's rows, and leads to a board that shows the known grudge" {
-  tab = open_tab("/?morning=5")
-  answer(tab, toenails_and_socks)
+  tab = solve(friday, toenails_and_socks)
   expect tab.is_visible("Friday, 3 tassels")
   for _ in 0..2 {
     expect efforts(tab) == ["3 tries, to get down to 2 steps", "18 tries, to get down to 2 steps"]
@@ -42,7 +36,7 @@ test "the offer hides the search's rows, and leads to a board that shows the kno
 }
 
 test "the first hunt's routines stay free, below the line where the second's begin" {
-  tab = hunt_again(5, toenails_and_socks)
+  tab = hunt_again(friday, toenails_and_socks)
   tab.click("First hunt, try 3: stood after 1 step")
   expect kept(tab) == [3] and tab.texts(css("#replay-cost")) == ["free"]
   replay(tab)
@@ -54,7 +48,7 @@ test "the first hunt's routines stay free, below the line where the second's beg
 }
 
 test "old news is named at once, costs nothing, and is only replayed if it's been seen" {
-  tab = hunt_again(5, tassels_and_hen)
+  tab = hunt_again(friday, tassels_and_hen)
   expect tab.is_disabled(shortest)
   keep_only(tab, [9, 11, 13, 18, 21, 25])
   replay(tab)
@@ -87,7 +81,7 @@ test "old news is named at once, costs nothing, and is only replayed if it's bee
 }
 
 test "a treat that only keeps a routine from being old news is spare" {
-  tab = hunt_again(5, toenails_and_socks)
+  tab = hunt_again(friday, toenails_and_socks)
   tab.click("None")
   tab.click(shortest)
   expect kept(tab).size == 30 and headline(tab) == "Thirty ordinary steps, and La Duquesa sat."
@@ -121,7 +115,7 @@ test "a free refusal only cites the notebook if that has the row" {
 }
 
 test "a look at the first result keeps the chosen steps, and no key spends a try there" {
-  tab = hunt_again(5, toenails_and_socks)
+  tab = hunt_again(friday, toenails_and_socks)
   keep_only(tab, [1, 2])
   tab.click("Replay")
   tab.click("First result")
@@ -154,7 +148,7 @@ fn expect_plain_practice(tab: BrowserTab, steps: [Int]) {
 }
 
 test "Start over gives up a second hunt for good, after a question that says so" {
-  tab = open_friday_saved_as(`{"tries":[[2,16],[16],[2]],"answer":[2,16]}`)
+  tab = open_saved_text(friday, `{"tries":[[2,16],[16],[2]],"answer":[2,16]}`)
   tab.click(offer)
   keep_only(tab, [1])
   replay(tab)
@@ -172,25 +166,25 @@ test "Start over gives up a second hunt for good, after a question that says so"
 }
 
 test "a save that already has a practice round has no second hunt" {
-  tab = open_friday_saved_as(
-    `{"tries":[[2,16],[16],[2]],"answer":[2,16],"practice":{"tries":[],"answer":null}}`
+  tab = open_saved_text(
+    friday,
+    `{"tries":[[2,16],[16],[2]],"answer":[2,16],"practice":{"tries":[],"answer":null}}`,
   )
   expect_plain_practice(tab, tassels_and_hen)
 }
 
 test "an answer is turned away if another tab has given the second hunt up" {
-  tab = hunt_again(5, toenails_and_socks)
+  tab = hunt_again(friday, toenails_and_socks)
   keep_only(tab, tassels_and_hen)
-  given_up =
-    `{"tries":[[2,16],[16],[2]],"answer":[2,16],"practice":{"tries":[]},"second":{"tries":[]}}`
-  tab.store(:local, "llama.morning.5", given_up, is_heard: false)
+  given_up = save_of(friday_solved(), second: Attempt {}, practice: Attempt {})
+  save_unheard(tab, friday, given_up)
   tab.click("Give as answer")
   expect says_turned_away(tab) and is_practice(tab) and tries(tab) == 0
-  expect tab.is_visible("Friday, 3 tassels") and tab.stored(:local, "llama.morning.5") == given_up
+  expect tab.is_visible("Friday, 3 tassels") and has_saved(tab, friday, given_up)
 }
 
 test "a win shows both comics, each with its tries and rows, and leaves the score alone" {
-  tab = hunt_again(5, toenails_and_socks)
+  tab = hunt_again(friday, toenails_and_socks)
   keep_only(tab, tassels_and_hen)
   expect answer_cost(tab) == "up to 3 tries to check"
   tab.click("Give as answer")
@@ -221,7 +215,7 @@ test "a win shows both comics, each with its tries and rows, and leaves the scor
 }
 
 test "the second hunt's own tries count toward it, and the first's tassels stay" {
-  tab = hunt_again(5, tassels_and_hen)
+  tab = hunt_again(friday, tassels_and_hen)
   keep_only(tab, [9, 11, 13, 18, 21, 25])
   replay(tab)
   answer(tab, toenails_and_socks)
@@ -245,9 +239,7 @@ test "a sit from the first hunt is the shortest, and isn't paid for again" {
 
 test "a rosette is only gold for strictly fewer tries than the second search's 29" {
   total = each(28, 29)
-  misses = List.filled_by(total - 3, i => "[{i % 7},{8 + i / 7}]")
-  first = `"tries":[[2,16],[16],[2]],"answer":[2,16]`
-  tab = open_friday_saved_as(`{` + first + `,"second":{"tries":[` + misses.join(",") + `]}}`)
+  tab = open_saved(friday, save_of(friday_solved(), second: attempt_of(misses(total - 3))))
   answer(tab, tassels_and_hen)
   expect efforts(tab)[2] == "{total} tries, to get down to 5 steps"
   expect tab.texts(css(".other .award h3"))
@@ -280,8 +272,7 @@ test "her grudges can share a step" {
 }
 
 test "both comics print, and the offer doesn't" {
-  tab = open_tab("/?morning=5")
-  answer(tab, toenails_and_socks)
+  tab = solve(friday, toenails_and_socks)
   tab.set_printing(true)
   expect not tab.is_visible(offer)
   tab.set_printing(false)
@@ -304,7 +295,7 @@ test "both comics print, and the offer doesn't" {
 test "the offer, the board, both comics and the bar fit a phone" {
   set_time_limit(120s)
   width = each(320, 360)
-  tab = hunt_again(5, toenails_and_socks)
+  tab = hunt_again(friday, toenails_and_socks)
   answer(tab, tassels_and_hen)
   tab.resize(width, 700)
   tab.visit("/?morning=852")

@@ -1,23 +1,19 @@
 // The result's list of how the morning went.
 import test_tabs { BrowserTab, css, open_tab }
 import ../driver {
-  answer, begin_practice, challenge, efforts, is_practice, offer, recap_lines, tries,
+  answer, begin_practice, challenge, efforts, hunt_again, is_practice, offer, recap_lines,
+  saved_text, solve, tries,
 }
+import ../fixtures { friday, hat_and_photo, tassels_and_hen, toenails_and_socks }
 
 with test_tabs
 
 const heading = "How the morning went"
 
-fn solve(morning: Int, steps: [Int]) -> BrowserTab {
-  tab = open_tab("/?morning={morning}")
-  answer(tab, steps)
-  tab
-}
-
 test "Monday has one line, between the comic and the scores" {
   tab = open_tab("/")
   expect not tab.is_visible(heading)
-  answer(tab, [10, 22])
+  answer(tab, hat_and_photo)
   expect recap_lines(tab) == ["She made up her mind at “Take her photo” (22)."]
   expect tab.texts(css(".strip + .recap h3")) == [heading]
     and tab.count(css(".recap + .scores")) == 1
@@ -32,9 +28,9 @@ test "Wednesday's list is of the whole morning, whatever the answer, and costs n
 
   tab = solve(3, [2, 4, 7])
   expect recap_lines(tab) == wednesday
-  saved = tab.stored(:local, "llama.morning.3")
+  saved = saved_text(tab, 3)
   tab.reload()
-  expect recap_lines(tab) == wednesday and tab.stored(:local, "llama.morning.3") == saved
+  expect recap_lines(tab) == wednesday and saved_text(tab, 3) == saved
   begin_practice(tab)
   expect not tab.is_visible(heading)
   answer(tab, [9, 20, 27])
@@ -74,8 +70,7 @@ test "on Stray 938 the theft comes before the hum" {
 
 test "a result with both comics has the list once, which fits a phone and isn't printed" {
   set_time_limit(120s)
-  tab = solve(21, [14, 24])
-  tab.click(offer)
+  tab = hunt_again(21, [14, 24])
   answer(tab, [1, 4, 18, 20, 21])
   expect tab.count(css(".strip")) == 2 and tab.count(css(".recap")) == 1
   expect recap_lines(tab) == [
@@ -106,11 +101,11 @@ fn expect_held_back(tab: BrowserTab, secrets: [Text]) {
 
 test "the list is held back from the offer until the second hunt is won or given up" {
   (first, second, secrets) = each<(List<Int>, List<Int>, List<Text>)>(
-    ([3, 17], [9, 11, 13, 21, 25], ["Add ear tassels", "Perch the hen"]),
-    ([9, 11, 13, 21, 25], [3, 17], ["Trim her toenails", "Pull on her socks"]),
+    (toenails_and_socks, tassels_and_hen, ["Add ear tassels", "Perch the hen"]),
+    (tassels_and_hen, toenails_and_socks, ["Trim her toenails", "Pull on her socks"]),
   )
 
-  tab = solve(5, first)
+  tab = solve(friday, first)
   expect_held_back(tab, secrets)
   tab.reload()
   expect_held_back(tab, secrets)

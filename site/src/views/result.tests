@@ -1,12 +1,12 @@
 import test_tabs { css, open_tab }
-import ../driver { answer, challenge, keep_only, replay }
+import ../driver { answer, challenge, efforts, replay, replay_each_alone, solve }
+import ../fixtures { friday, hat_and_photo, tassels_and_hen, toenails_and_socks }
 
 with test_tabs
 
 test "an answer is told as a comic, with a panel for each step and one for the end" {
   tab = open_tab("/")
-  keep_only(tab, [22, 10])
-  tab.click("Give as answer")
+  answer(tab, [22, 10])
   expect tab.is_focused(css("h2", text: "Why Dolores sat"))
   expect tab.texts(css(".caption"))
     == ["10. Put on her hat", "22. Take her photo", "And so she sat."]
@@ -19,11 +19,9 @@ test "the score counts the answer's checks, and sets both hunts side by side" {
   tab = open_tab("/")
   tab.click("First half")
   replay(tab)
-  keep_only(tab, [10, 22])
-  tab.click("Give as answer")
+  answer(tab, hat_and_photo)
   expect tab.texts(css(".award h3")) == ["You beat the search by 15 tries."]
-  expect tab.texts(css(".effort p"))
-    == ["4 tries, to get down to 2 steps", "19 tries, to get down to 2 steps"]
+  expect efforts(tab) == ["4 tries, to get down to 2 steps", "19 tries, to get down to 2 steps"]
   expect tab.texts(css(".effort:nth-child(2) .ending")) == ["stood", "sat", "stood", "stood"]
   expect tab.count(css(".effort:nth-child(3) .trial")) == 19
   expect tab.count(css(".award .earned")) == 3
@@ -31,22 +29,15 @@ test "the score counts the answer's checks, and sets both hunts side by side" {
 
 test "a slow hunt misses a tassel" {
   tab = open_tab("/")
-  for number in [1, 2, 3, 4, 5, 6, 7, 8, 9, 12, 13, 16, 20, 25, 28, 30] {
-    keep_only(tab, [number])
-    replay(tab)
-  }
-
-  keep_only(tab, [10, 22])
-  tab.click("Give as answer")
+  replay_each_alone(tab, [1, 2, 3, 4, 5, 6, 7, 8, 9, 12, 13, 16, 20, 25, 28, 30])
+  answer(tab, hat_and_photo)
   expect tab.texts(css(".award h3")) == ["You tied with the search."]
   expect tab.count(css(".award .earned")) == 2
   expect tab.has_text(css(".award .missed"), "In fewer tries than the search")
 }
 
 test "a challenge has the score and a link to the same morning" {
-  tab = open_tab("/?morning=5")
-  keep_only(tab, [3, 17])
-  tab.click("Give as answer")
+  tab = solve(friday, toenails_and_socks)
   tab.click("Copy a challenge")
   expect tab.is_visible("Copied, with no spoilers.")
   (words, link) = (tab.copied() else "").cut_text(" Your turn: ")
@@ -57,17 +48,15 @@ test "a challenge has the score and a link to the same morning" {
 
 test "a challenge's link has nothing else from the address" {
   tab = open_tab("/?from=friend&morning=1#top")
-  answer(tab, [10, 22])
+  answer(tab, hat_and_photo)
   expect challenge(tab).ends_with("/?morning=1")
 }
 
 test "Friday's longer cause counts, but isn't as short as the search's" {
-  tab = open_tab("/?morning=5")
-  keep_only(tab, [9, 11, 13, 21, 25])
-  tab.click("Give as answer")
+  tab = solve(friday, tassels_and_hen)
   expect tab.texts(css("hgroup p"))
     == ["Thirty steps came down to 5. You beat the search by 15 tries."]
-  expect tab.texts(css(".effort p"))[1] == "18 tries, to get down to 2 steps"
+  expect efforts(tab)[1] == "18 tries, to get down to 2 steps"
   expect tab.has_text(css(".award .missed"), "As short as the search's")
   expect tab.is_visible("Friday, 2 tassels") and tab.count(css("nav .earned")) == 2
   expect tab.texts(css(".slight .caption")) == ["9. Add ear tassels", "25. Perch the hen"]
@@ -75,8 +64,7 @@ test "Friday's longer cause counts, but isn't as short as the search's" {
 
 test "a printout has the comic, and none of the buttons or scores" {
   tab = open_tab("/")
-  keep_only(tab, [10, 22])
-  tab.click("Give as answer")
+  answer(tab, hat_and_photo)
   screen_only = ["How to play", "Start over", "The search"]
   for words in screen_only { expect tab.is_visible(words) }
   tab.set_printing(true)

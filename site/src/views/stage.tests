@@ -1,6 +1,9 @@
 // The words that say how a replay or an answer went have to be seen.
 import test_tabs { BrowserTab, css, open_blank_tab, wait }
-import ../driver { card, click_step, detail, headline, open_friday_saved_as, says_unsaved, scroll }
+import ../driver {
+  card, click_step, detail, headline, open_saved, save_key, saved_text, says_unsaved, scroll,
+}
+import ../fixtures { attempt_of, friday, friday_solved, misses, save_of }
 
 with test_tabs
 
@@ -56,20 +59,17 @@ fn hear(tab: BrowserTab, telling: Telling) {
   match telling {
     :watched => wait(10s)
     :skipped => tab.press("r")
-    :cut_short => tab.store(:local, friday_key, "{tab.stored(:local, friday_key) else ""} ")
+    :cut_short => tab.store(:local, save_key(friday), "{saved_text(tab, friday) else ""} ")
     :refused => {}
   }
 }
-
-const friday_key = "llama.morning.5"
 
 // The sizes are the corners of each layout. The second hunt has the most above the cards, and a
 // long notebook lets the buttons scroll up to where the words are.
 test "on any screen, and however it's scrolled, the words come into sight" {
   set_time_limit(120s)
   (width, height) = each((320, 320), (320, 560), (860, 320), (860, 560), (861, 320), (1920, 320))
-  misses = List.filled_by(20, i => "[{i % 4},{4 + i / 4}]").join(",")
-  tab = open_friday_saved_as(`{"answer":[2,16],"second":{"tries":[` + misses + `]}}`)
+  tab = open_saved(friday, save_of(friday_solved(), second: attempt_of(misses(20))))
   tab.resize(width, height)
   for telling in Telling.all {
     for place in 0..3 {

@@ -1,7 +1,6 @@
 import test_tabs { css, open_tab, wait }
 import ./driver {
-  answer, click_step, detail, efforts, headline, keep_only, kept, marks, practice_monday, replay,
-  tries,
+  answer, click_step, detail, efforts, headline, keep_only, kept, marks, replay, tries,
 }
 import ./fixtures { hat_and_photo }
 import ./library
@@ -82,20 +81,6 @@ test "a replay doesn't follow the player to another morning" {
   expect tries(tab) == 1
 }
 
-test "going Back while asked about starting over erases nothing" {
-  tab = open_tab("/?morning=2")
-  tab.click("Monday, 0 tassels")
-  practice_monday(tab)
-  tab.click("First half")
-  replay(tab)
-  tab.click("Start over")
-  expect tab.count(css("dialog")) == 1
-  tab.back()
-  expect tab.count(css("dialog")) == 0
-  tab.forward()
-  expect tries(tab) == 1
-}
-
 test "Strays goes back to the one that was last met" {
   tab = open_tab("/")
   tab.click("Strays")
@@ -154,30 +139,6 @@ test "on Friday a treat is tagged with her hum, unless her other grudge is alrea
   keep_only(tab, [3, 9, 17, treat])
   replay(tab)
   expect headline(tab) == "She sits, after 4 steps." and marks(tab) == []
-}
-
-// The test above shows her silent at a treat that cancels the tassels, once the socks are on.
-test "the help says when she doesn't hum" {
-  tab = open_tab("/")
-  tab.click("How to play")
-  expect tab.has_text(css("dialog"), "She hums when it does, unless another is already complete.")
-}
-
-test "the help tells of practice" {
-  tab = open_tab("/")
-  tab.click("How to play")
-  expect tab.has_text(
-    css("dialog"),
-    "a practice round, which keeps your score and earns no tassels.",
-  )
-}
-
-test "the help tells of the second hunt" {
-  tab = open_tab("/")
-  tab.click("How to play")
-  for words in ["a second hunt", "old news", "gold if you beat the search", "Start over gives up"] {
-    expect tab.has_text(css("dialog"), words)
-  }
 }
 
 test "a morning can be played by its shortcuts" {

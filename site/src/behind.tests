@@ -1,17 +1,90 @@
 // A tab that's been asleep shows one save, while storage may hold any other.
 import json
-import test_tabs { BrowserTab, css }
+import test_tabs { BrowserTab, css, open_tab, wait }
 import ./attempt { Attempt }
 import ./driver {
-  detail, has_saved, headline, is_practice, is_second_hunt, keep_only, offer, open_saved,
-  save_unheard, saved_text, says_turned_away, tries,
+  answer, detail, efforts, has_saved, headline, hunt_again, is_practice, is_second_hunt, keep_only,
+  offer, open_saved, practice_monday, replay, save_unheard, saved_text, says_turned_away, tries,
 }
 import ./fixtures {
-  attempt_of, friday, friday_solved, hat_and_photo, monday, positions_of, save_of, tassels_and_hen,
+  attempt_of, friday, friday_solved, hat_and_photo, misses, monday, positions_of, save_of,
+  tassels_and_hen, toenails_and_socks,
 }
 import ./save { Round, Save }
 
 with test_tabs
+
+const monday_solved = attempt_of([[1], hat_and_photo, [22], [10]], answer: hat_and_photo)
+
+test "a try from another tab that hasn't been heard of yet is kept, and isn't paid for twice" {
+  (button, expected) = each(("Replay", "2 tries"), ("Give as answer", "3 tries"))
+  tab = open_tab("/")
+  keep_only(tab, [10, 22])
+  save_unheard(tab, monday, save_of(attempt_of([[10], [10, 22]])))
+  expect tries(tab) == 0
+  tab.click(button)
+  wait(10s)
+  expect tab.texts(css(".tries span, .effort p"))[0].starts_with(expected)
+  expect not says_turned_away(tab)
+}
+
+test "a refusal doesn't count another tab's tries as its own" {
+  tab = open_tab("/")
+  keep_only(tab, [3, 10])
+  save_unheard(tab, monday, save_of(attempt_of([[1], [2], [3], [4]])))
+  tab.click("Give as answer")
+  expect detail(tab) == "She stands, and an answer has to make her sit. Checking took 1 try."
+  expect tries(tab) == 5
+}
+
+test "a free move isn't charged for in a tab that hasn't heard of an erase" {
+  tab = open_tab("/")
+  answer(tab, [10, 12, 22])
+  expect tab.texts(css("#replay-cost, #answer-cost")) == ["free", "free"]
+  save_unheard(tab, monday, Save {})
+  tab.click(each("Replay", "Give as answer"))
+  expect headline(tab) == "3 steps, not tried yet." and tries(tab) == 0
+  expect tab.texts(css("#replay-cost, #answer-cost")) == ["1 try", "up to 4 tries to check"]
+  expect says_turned_away(tab)
+}
+
+test "an answer that could cost one try more than its button said is turned away" {
+  tab = open_tab("/")
+  practice_monday(tab)
+  solved = attempt_of([hat_and_photo, [22], [10]], answer: hat_and_photo)
+  empty_round = save_of(solved, practice: Attempt {})
+  expect has_saved(tab, monday, empty_round)
+  keep_only(tab, [10, 22])
+  replay(tab)
+  expect tab.texts(css("#answer-cost")) == ["up to 2 tries to check"]
+  save_unheard(tab, monday, empty_round)
+  tab.click("Give as answer")
+  expect has_saved(tab, monday, empty_round) and says_turned_away(tab)
+  expect tries(tab) == 0 and tab.texts(css("#answer-cost")) == ["up to 3 tries to check"]
+}
+
+// Either move would cost a tassel: the replay is an eighteenth try, and the answer is the long one.
+test "a tab that hasn't heard that the morning is solved doesn't change its score" {
+  tab = open_tab("/?morning=5")
+  keep_only(tab, tassels_and_hen)
+  solved = save_of(friday_solved(after: misses(14)))
+  save_unheard(tab, friday, solved)
+  tab.click(each("Replay", "Give as answer"))
+  expect has_saved(tab, friday, solved)
+  expect efforts(tab)[0] == "17 tries, to get down to 2 steps"
+  expect tab.is_visible("Friday, 3 tassels") and says_turned_away(tab)
+}
+
+test "a replay on a morning that was solved meanwhile shows the comic, and says why" {
+  tab = open_tab("/?morning=5")
+  keep_only(tab, tassels_and_hen)
+  save_unheard(tab, friday, save_of(friday_solved()))
+  replay(tab)
+  expect tab.texts(css(".caption"))
+    == ["3. Trim her toenails", "17. Pull on her socks", "And so she sat."]
+  expect efforts(tab)[0] == "3 tries, to get down to 2 steps"
+  expect tab.count(css(".award .earned")) == 3 and says_turned_away(tab)
+}
 
 // Monday's cause, and a spare step on either side of its first.
 const cards: List<Int> = [1, 10, 12, 22]
@@ -40,8 +113,6 @@ fn attempt_picking(picks: Set<Pick>) -> Attempt {
   for pick in picks { tries.push(cards_of(pick)) }
   attempt_of(tries)
 }
-
-const monday_solved = attempt_of([[1], hat_and_photo, [22], [10]], answer: hat_and_photo)
 
 fn monday_playing(round: Round, attempt: Attempt) -> Save {
   match round {
@@ -236,6 +307,16 @@ test "in a second hunt, a move that could now cost more than its button said is 
   expect tab.texts(css("#replay-cost, #answer-cost")) == ["free", "up to 2 tries to check"]
   tab.click(each("Replay", "Give as answer"))
   expect says_turned_away(tab) and has_saved(tab, friday, save_at(friday, :begun))
+}
+
+test "an answer is turned away if another tab has given the second hunt up" {
+  tab = hunt_again(friday, toenails_and_socks)
+  keep_only(tab, tassels_and_hen)
+  given_up = save_of(friday_solved(), second: Attempt {}, practice: Attempt {})
+  save_unheard(tab, friday, given_up)
+  tab.click("Give as answer")
+  expect says_turned_away(tab) and is_practice(tab) and tries(tab) == 0
+  expect tab.is_visible("Friday, 3 tassels") and has_saved(tab, friday, given_up)
 }
 
 // The browser was cleared, and Friday was solved again with her other grudge.

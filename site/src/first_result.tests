@@ -1,5 +1,5 @@
-// Looking back from practice at the result that was scored.
-import test_tabs { BrowserTab, css, open_tab }
+// Looking back, from practice or a second hunt, at the result that was scored.
+import test_tabs { BrowserTab, css, open_tab, wait }
 import ./driver {
   answer, begin_practice, challenge, efforts, headline, hunt_again, is_practice, keep_only, kept,
   offer, panels, practice_monday, recap_lines, replay, saved_text, search_rows, solve, tries,
@@ -57,6 +57,18 @@ test "a practice result leads to the first result, and back" {
   tab.click("Back to practice")
   expect panels(tab) == [9, 20, 27] and is_practice(tab)
   expect tab.is_focused(css("h2", text: "Why Inés sat"))
+}
+
+test "a look at the first result keeps the chosen steps, and no key spends a try there" {
+  tab = hunt_again(friday, toenails_and_socks)
+  keep_only(tab, [1, 2])
+  tab.click("Replay")
+  tab.click("First result")
+  expect tab.has_text(css(".offer"), "under way, with 1 try so far.")
+  for key in ["1", "r"] { tab.press(key) }
+  wait(10s)
+  tab.click(offer)
+  expect kept(tab) == [1, 2] and tries(tab) == 1
 }
 
 test "a look back cuts a replay short, and its try is kept" {

@@ -7,7 +7,7 @@ import ./driver {
   says_unsaved, scroll, tries,
 }
 import ./fixtures {
-  attempt_of, friday, friday_solved, hat_and_photo, misses, save_of, tassels_and_hen,
+  attempt_of, friday, friday_solved, hat_and_photo, misses, monday, save_of, tassels_and_hen,
   toenails_and_socks,
 }
 import ./save { Save }
@@ -116,6 +116,34 @@ test "a board or a result says that it's unsaved exactly when a move would be lo
     expect says_unsaved(tab) == (saved_moves(tab) != saved_moves(twin)) and not says_unsaved(twin)
     if rng.chance(0.3) { tab.set_storage_full(rng.chance(0.6)) }
   }
+}
+
+test "that a move was turned away is said until it's dismissed, or there's another move or morning" {
+  tab = open_tab("/")
+  keep_only(tab, [10, 22])
+  replay(tab)
+  save_unheard(tab, monday, Save {})
+  tab.click("Replay")
+  wait(10m)
+  expect says_turned_away(tab)
+  tab.click(each("OK", "Replay", "Give as answer", "Friday, 0 tassels"))
+  wait(1s)
+  expect not says_turned_away(tab)
+}
+
+test "the news that a move was turned away is in view, and doesn't hide the new price" {
+  set_time_limit(120s)
+  (width, height) = each((360, 700), (1280, 560))
+  tab = open_tab("/")
+  tab.resize(width, height)
+  keep_only(tab, [10, 22])
+  replay(tab)
+  save_unheard(tab, monday, Save {})
+  tab.click("Replay")
+  wait(1s)
+  box = tab.bounding_box(css(".toast"))
+  expect 0.0 <= box.y and box.x + box.width <= F64(width)
+  expect not box.overlaps(tab.bounding_box(css(".controls")))
 }
 
 // Everything that brings a notice to a board, or could.

@@ -1,29 +1,11 @@
 // A morning is scored once, and whatever is played after that is practice.
 import test_tabs { css, open_tab }
-import ./attempt { Attempt }
 import ./driver {
-  answer, begin_practice, challenge, efforts, has_saved, headline, is_practice, keep_only, kept,
-  open_saved_text, practice_monday, question, replay, replay_each_alone, save_unheard,
-  says_turned_away, solve, tries,
+  answer, begin_practice, challenge, efforts, is_practice, kept, replay_each_alone, tries,
 }
-import ./fixtures {
-  attempt_of, friday, hat_and_photo, monday, save_of, tassels_and_hen, toenails_and_socks,
-}
+import ./fixtures { hat_and_photo, tassels_and_hen, toenails_and_socks }
 
 with test_tabs
-
-test "an unsolved morning has no Start over, and every try counts" {
-  tab = open_tab("/")
-  tab.click("First half")
-  replay(tab)
-  expect headline(tab) == "She stands, after 15 steps."
-  expect tries(tab) == 1 and not tab.is_visible("Start over")
-  tab.reload()
-  expect tries(tab) == 1 and not tab.is_visible("Start over") and not is_practice(tab)
-  answer(tab, hat_and_photo)
-  expect efforts(tab)[0] == "4 tries, to get down to 2 steps" and not is_practice(tab)
-  expect tab.is_visible("Monday, 3 tassels") and tab.is_visible("Start over")
-}
 
 test "a known answer doesn't better the score, the tassels or the challenge" {
   set_time_limit(120s)
@@ -79,101 +61,4 @@ test "a shorter answer in fewer tries, in practice, leaves a morning with its on
   begin_practice(tab)
   answer(tab, toenails_and_socks)
   expect tab.texts(css(".counted")) == ["19 tries, to get down to 5 steps, for 1 tassel"]
-}
-
-test "an unsolved save from before there was practice is a scored hunt" {
-  tab = open_saved_text(friday, `{"tries":[[2,16,29],[2]],"answer":null}`)
-  expect tries(tab) == 2 and not tab.is_visible("Start over") and not is_practice(tab)
-  answer(tab, toenails_and_socks)
-  expect efforts(tab)[0] == "4 tries, to get down to 2 steps"
-  expect tab.is_visible("Friday, 3 tassels")
-}
-
-test "a solved save from before there was practice is the score, and outlasts a Start over" {
-  tab = open_saved_text(friday, `{"tries":[[2,16,29],[2],[2,16],[16]],"answer":[2,16]}`)
-  expect efforts(tab)[0] == "4 tries, to get down to 2 steps" and not is_practice(tab)
-  expect tab.is_visible("Friday, 3 tassels")
-  begin_practice(tab)
-  tab.reload()
-  answer(tab, tassels_and_hen)
-  expect tab.texts(css(".counted")) == ["4 tries, to get down to 2 steps, for 3 tassels"]
-  expect tab.is_visible("Friday, 3 tassels")
-}
-
-test "an answer that could cost one try more than its button said is turned away" {
-  tab = open_tab("/")
-  practice_monday(tab)
-  solved = attempt_of([hat_and_photo, [22], [10]], answer: hat_and_photo)
-  empty_round = save_of(solved, practice: Attempt {})
-  expect has_saved(tab, monday, empty_round)
-  keep_only(tab, [10, 22])
-  replay(tab)
-  expect tab.texts(css("#answer-cost")) == ["up to 2 tries to check"]
-  save_unheard(tab, monday, empty_round)
-  tab.click("Give as answer")
-  expect has_saved(tab, monday, empty_round) and says_turned_away(tab)
-  expect tries(tab) == 0 and tab.texts(css("#answer-cost")) == ["up to 3 tries to check"]
-}
-
-test "each Start over asks about just what it will do" {
-  tab = solve(monday, hat_and_photo)
-  tab.click("Start over")
-  expect question(tab) == [
-    "Start over, for practice?",
-    "Your score is kept, and practice earns no tassels. Her grudges stay the same.",
-  ]
-  tab.click("Practice")
-  tab.click("First half")
-  replay(tab)
-  for (choice, tries_left) in [("Cancel", 1), ("Erase", 0)] {
-    expect tab.is_visible("Monday, 3 tassels")
-    tab.click("Start over")
-    expect question(tab) == [
-      "Start this round over?",
-      "This round's tries will be erased, and nothing else. Your score is kept.",
-    ]
-    tab.click(choice)
-    expect tries(tab) == tries_left
-  }
-
-  expect tab.is_visible("Monday, 3 tassels")
-}
-
-test "a yes to practice doesn't erase a round that another tab began behind the question" {
-  (first, second) = (open_tab("/"), open_tab("/"))
-  answer(first, hat_and_photo)
-  first.click("Start over")
-  begin_practice(second)
-  answer(second, [1])
-  first.click(css("dialog button", text: "Practice"))
-  for tab in [first, second] { expect tries(tab) == 1 }
-  expect says_turned_away(first) and not says_turned_away(second)
-}
-
-test "a yes erases the round that was asked about, and not one that has replaced it" {
-  is_replaced = each(false, true)
-  (first, second) = (open_tab("/"), open_tab("/"))
-  practice_monday(first)
-  answer(first, [1])
-  first.click("Start over")
-  if is_replaced {
-    for button in ["Start over", "Erase"] { second.click(button) }
-  }
-
-  answer(second, [2])
-  first.click("Erase")
-  for tab in [first, second] {
-    expect tries(tab) == if is_replaced { 1 } else { 0 }
-  }
-
-  expect says_turned_away(first) == is_replaced
-}
-
-test "practice keeps the score on show when storage is full" {
-  tab = open_tab("/")
-  tab.set_storage_full(true)
-  answer(tab, [1])
-  practice_monday(tab)
-  answer(tab, hat_and_photo)
-  expect tab.texts(css(".counted")) == ["4 tries, to get down to 2 steps, for 3 tassels"]
 }

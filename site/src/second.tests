@@ -1,10 +1,9 @@
 // The hunt for her other grudge.
 import test_tabs { BrowserTab, css, open_tab, wait }
-import ./attempt { Attempt }
 import ./driver {
-  answer, begin_practice, challenge, click_step, detail, efforts, has_saved, headline, hunt_again,
-  is_practice, is_second_hunt, keep_only, kept, marks, offer, open_saved, open_saved_text, panels,
-  question, replay, save_unheard, says_turned_away, search_rows, solve, tries,
+  answer, begin_practice, challenge, click_step, detail, efforts, headline, hunt_again, is_practice,
+  is_second_hunt, keep_only, kept, marks, offer, open_saved, open_saved_text, panels, question,
+  replay, search_rows, solve, tries,
 }
 import ./fixtures {
   attempt_of, friday, friday_solved, misses, save_of, tassels_and_hen, toenails_and_socks,
@@ -114,18 +113,6 @@ test "a free refusal only cites the notebook if that has the row" {
   expect detail(tab) == "She still sits without “Offer an apple” (7). Checking took 1 try."
 }
 
-test "a look at the first result keeps the chosen steps, and no key spends a try there" {
-  tab = hunt_again(friday, toenails_and_socks)
-  keep_only(tab, [1, 2])
-  tab.click("Replay")
-  tab.click("First result")
-  expect tab.has_text(css(".offer"), "under way, with 1 try so far.")
-  for key in ["1", "r"] { tab.press(key) }
-  wait(10s)
-  tab.click(offer)
-  expect kept(tab) == [1, 2] and tries(tab) == 1
-}
-
 test "with no other grudge to find, the result says so, and shows the search's rows" {
   morning = each(3, 119)
   tab = open_tab("/?morning={morning}")
@@ -147,6 +134,7 @@ fn expect_plain_practice(tab: BrowserTab, steps: [Int]) {
   expect tab.is_visible("Friday, 3 tassels")
 }
 
+// This and the next are saves from before there was a second hunt, as they were written.
 test "Start over gives up a second hunt for good, after a question that says so" {
   tab = open_saved_text(friday, `{"tries":[[2,16],[16],[2]],"answer":[2,16]}`)
   tab.click(offer)
@@ -171,16 +159,6 @@ test "a save that already has a practice round has no second hunt" {
     `{"tries":[[2,16],[16],[2]],"answer":[2,16],"practice":{"tries":[],"answer":null}}`,
   )
   expect_plain_practice(tab, tassels_and_hen)
-}
-
-test "an answer is turned away if another tab has given the second hunt up" {
-  tab = hunt_again(friday, toenails_and_socks)
-  keep_only(tab, tassels_and_hen)
-  given_up = save_of(friday_solved(), second: Attempt {}, practice: Attempt {})
-  save_unheard(tab, friday, given_up)
-  tab.click("Give as answer")
-  expect says_turned_away(tab) and is_practice(tab) and tries(tab) == 0
-  expect tab.is_visible("Friday, 3 tassels") and has_saved(tab, friday, given_up)
 }
 
 test "a win shows both comics, each with its tries and rows, and leaves the score alone" {

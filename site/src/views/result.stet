@@ -23,7 +23,7 @@ pub view FirstResult(game: play, number: Number, round: Round) {
     <Unsaved game={game}/>
     <header>
       <Heading game={game}>
-        "Thirty steps came down to {counted.player.steps}. {counted.headline()}"
+        "Thirty steps came down to {counted.player.steps}. " {counted.headline()}
       </Heading>
       <Actions story={game.story} number={number} counted={counted}>
         if round == :practice {
@@ -54,8 +54,9 @@ pub view PracticeResult(game: play, number: Number) {
     <Unsaved game={game}/>
     <header>
       <Heading game={game}>
-        <span class="badge primary">"Practice"</span>
-        " Thirty steps came down to {practiced.player.steps}. This round earns no tassels."
+        <span class="badge primary">"Practice"</span> " "
+        "Thirty steps came down to {practiced.player.steps}. "
+        "This round earns no tassels."
       </Heading>
       <Actions story={game.story} number={number} counted={counted}>
         <button class="ghost" on.click={game.start_over()}>"Start over"</button>

@@ -8,10 +8,14 @@
   .tools small { display: none; }
 }
 
-/* Six across, or as many as can each hold the longest word, which is "sunglasses". */
+/* Six across, or as many as can each hold the longest word, which is "sunglasses". A card is at
+   least a seventh of the row because the gaps take room too: seven then never fit, and six do. */
 .cards {
+  --most-across: 6;
+  --narrowest-card: 4.8rem;
   display: grid;
-  grid-template-columns: repeat(auto-fill, minmax(max(4.8rem, 100% / 7), 1fr));
+  grid-template-columns:
+    repeat(auto-fill, minmax(max(var(--narrowest-card), 100% / (var(--most-across) + 1)), 1fr));
   grid-auto-rows: 1fr;
   gap: 10px 8px;
   margin: 0;
@@ -21,14 +25,16 @@
 
 .cards li { display: grid; margin: 0; }
 
+/* A narrow card gives up the padding at its sides before it breaks a word. */
 .step {
+  --word-width: 4.65rem; /* "sunglasses", and the card's border */
   position: relative;
   display: grid;
   grid-template-rows: auto 1fr;
   place-items: center;
   gap: 0;
   min-height: 98px;
-  padding: 8px min(3px, 50% - 2.325rem) 4px;
+  padding: 8px min(3px, (100% - var(--word-width)) / 2) 4px;
   border: var(--line);
   border-radius: var(--radius);
   background: white;
@@ -81,16 +87,9 @@
   .step { transition: translate 0.08s, box-shadow 0.08s; }
 }
 
-/* All thirty fit on a small laptop's screen. */
-@media (min-width: 861px) and (max-height: 760px) {
-  .step { min-height: 0; padding-block: 3px 2px; }
-  .step svg { width: 36px; height: 36px; }
-  .label { font-size: 0.75rem; line-height: 1.05; }
-}
-
 @media (max-width: 560px) {
   .tools { gap: 4px; font-size: 0.85rem; }
-  .cards { grid-template-columns: repeat(auto-fill, minmax(max(3.98rem, 100% / 6), 1fr)); gap: 9px 5px; }
+  .cards { --most-across: 5; --narrowest-card: 3.98rem; gap: 9px 5px; }
   .step { min-height: 0; padding: 9px 0 3px; }
   .step svg { width: 36px; height: 36px; }
   .label { font-size: 0.68rem; line-height: 1.1; }

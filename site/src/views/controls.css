@@ -1,7 +1,5 @@
+/* This bar stays in view. If it grows, so must --controls-room in layout.css. */
 .controls {
-  position: sticky;
-  z-index: 2;
-  bottom: 0;
   display: grid;
   grid-template-columns: auto 1fr 1fr;
   align-items: center;
@@ -20,7 +18,7 @@
 .big {
   gap: 10px;
   height: auto;
-  min-height: 3.5rem;
+  min-height: var(--button-height);
   border: var(--line);
   box-shadow: 0 3px 0 var(--ink);
   font-size: 1.05rem;

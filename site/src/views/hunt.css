@@ -1,6 +1,3 @@
-.hunt { display: grid; grid-template-columns: minmax(0, 5fr) minmax(31.5rem, 7fr); gap: 24px; align-items: start; }
-.watching, .choosing { display: grid; gap: 14px; }
-.watching { overflow-anchor: none; } /* The page mustn't scroll along with the notebook. */
 .gossip a { white-space: nowrap; }
 .gossip, .practice { margin: 0; font-size: 0.95rem; line-height: 1.35; }
 .practice { display: flex; flex-wrap: wrap; align-items: center; gap: 4px 10px; }
@@ -25,16 +22,6 @@
 .known li + li::before { content: "then"; margin-right: 4px; color: var(--faint); font-weight: 400; }
 .known svg { width: 28px; height: 28px; }
 
-/* In one column the notebook goes last, so that the cards come straight after the llama. */
-@media (max-width: 53.75em) {
-  .hunt { display: flex; flex-direction: column; align-items: stretch; gap: 10px; }
-  .watching, .choosing { display: contents; }
-}
-
 @media (width < 20em) {
   .known button { grid-area: 3 / 1; justify-self: start; }
-}
-
-@media (max-width: 860px) {
-  .gossip, .practice, .known { font-size: 0.85rem; }
 }

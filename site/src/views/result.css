@@ -1,7 +1,6 @@
 .result, .other { display: grid; gap: 16px; }
 .other { margin-top: 16px; }
 .result > header { display: flex; flex-wrap: wrap; align-items: center; gap: 8px; }
-.result :global(.unsaved) { position: sticky; z-index: 1; top: 0; } /* The prizes are far below. */
 hgroup { margin-right: auto; }
 hgroup p { margin: 0; color: var(--faint); }
 .actions { display: flex; flex-wrap: wrap; gap: 8px; }

@@ -20,8 +20,9 @@
   print-color-adjust: exact;
 }
 
-/* Five or six panels sit better in threes than in a row of four with stragglers. */
-.strip:has(> :nth-child(5)):not(:has(> :nth-child(7))) .panel { flex-basis: 30%; }
+/* Five or six panels sit better in threes than in a row of four with stragglers. The :where
+   lets a narrow screen's two across, below, override this. */
+:where(.strip:has(> :nth-child(5)):not(:has(> :nth-child(7)))) .panel { flex-basis: 30%; }
 
 .slight { --sky: #ffd9b0; }
 .ending { --sky: #f9c6d3; }
@@ -57,7 +58,7 @@
 
 @media (max-width: 43.75em) {
   .strip { gap: 8px; }
-  .strip.strip.strip .panel { flex-basis: 44%; min-height: 15.625rem; }
+  .panel { flex-basis: 44%; min-height: 15.625rem; }
   .yard { height: 62%; }
   .caption { padding: 3px 6px; }
   .thought, .moral { margin: 8px 6px 0; padding: 5px 8px; }

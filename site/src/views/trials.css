@@ -1,6 +1,5 @@
 .logbook header { display: flex; flex-wrap: wrap; align-items: center; gap: 6px; }
 .logbook h2 { margin: 0 auto 0 0; font: 700 1.1rem var(--font-heading); }
-.logbook .trials { max-height: max(9rem, 62vh - 19.5rem); overflow-y: auto; }
 .hint { margin: 6px 0 0; color: var(--faint); font-size: 0.85rem; }
 
 .trials { margin: 6px 0 0; padding: 2px; list-style: none; }
@@ -32,9 +31,3 @@ svg { width: 100%; height: 14px; fill: #7fb8b2; }
 svg.sat { fill: #dd7ea6; }
 .slots { stroke: #cdbfa8; stroke-width: 2; }
 .hummed { fill: var(--ink); }
-
-@media (max-width: 53.75em) {
-  .logbook { order: 1; }
-  .logbook .trials { max-height: none; }
-  button.trial { min-height: 36px; }
-}

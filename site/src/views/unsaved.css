@@ -1,3 +1,4 @@
+/* This stays in view. If it grows, so must --warning-room in layout.css. */
 .unsaved {
   margin: 0;
   padding: 3px 10px;

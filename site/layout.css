@@ -14,7 +14,7 @@
 .hunt { display: grid; grid-template-columns: minmax(0, 5fr) minmax(31.5rem, 7fr); gap: 24px; align-items: start; }
 .watching, .choosing { display: grid; gap: 14px; }
 .watching { overflow-anchor: none; } /* The page mustn't scroll along with the notebook. */
-.logbook .trials { max-height: max(9rem, 62vh - 19.5rem); overflow-y: auto; }
+.notebook .trials { max-height: max(9rem, 62vh - 19.5rem); overflow-y: auto; }
 
 /* At each width the report is as high as its longest message, so that nothing moves or scrolls as
    the message changes. */
@@ -32,9 +32,9 @@
   .stage .yard { height: 100%; }
   .report { min-height: 9.6rem; padding: 8px 10px; border-top: 0; border-left: var(--line); }
 
-  .logbook { order: 1; }
-  .logbook .trials { max-height: none; }
-  .logbook button.trial { min-height: 36px; }
+  .notebook { order: 1; }
+  .notebook .trials { max-height: none; }
+  .notebook button.trial { min-height: 36px; }
 }
 
 @media (width <= 35em) {

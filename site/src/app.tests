@@ -42,7 +42,7 @@ test "an impossible routine is explained, and can be mended either way" {
   expect headline(tab) == "That can't be done, so it costs no try."
   expect detail(tab) == "“Set the saddle” (14) needs “Lay the blanket” (13) first."
   expect marks(tab) == ["needs 13"]
-  expect tab.count(css(".yard .loose[data-gear=saddle]")) == 1
+  expect tab.count(css(".yard .stuck[data-gear=saddle]")) == 1
   tab.click("Put back what's needed")
   expect kept(tab) == [1, 13, 14, 18]
   click_step(tab, 13)
@@ -101,11 +101,11 @@ test "the last stray leads back to the first" {
 test "a link opens the puzzle that's pinned for its number" {
   number = each(library.Number(6), 42, 333, 666, 999)
   morning = library.story(number).morning
-  rival = search(morning)
+  searched = search(morning)
   tab = open_tab("/?morning={number}")
   expect tab.texts(css(".step .label")) == morning.schedule.map(step => Text(step.label))
-  expect tab.is_visible("The search took {rival.tries()}")
-  answer(tab, (rival.answer else panic("it's solved")).positions().map(at => at + 1))
+  expect tab.is_visible("The search took {searched.tries()}")
+  answer(tab, (searched.answer else panic("it's solved")).positions().map(at => at + 1))
   expect tab.count(css(".moral")) == 1
 }
 
@@ -127,7 +127,7 @@ test "hums and thefts are marked, but only once they've been seen" {
   expect marks(tab) == ["♥ hummed"] and tab.texts(css(".yard .noise")) == ["♥ hmmm"]
   wait(10s)
   expect headline(tab) == "She stands, after 29 steps."
-  expect tab.count(css(".logbook .hummed")) == 1
+  expect tab.count(css(".notebook .hummed")) == 1
 }
 
 test "on Friday a treat is tagged with her hum, unless her other grudge is already complete" {

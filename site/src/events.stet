@@ -54,6 +54,6 @@ spec fn true_reaction(morning: Morning, steps: [Step], at: Int) -> Reaction {
 
 fn reaction(morning: Morning, steps: [Step], at: Size) -> Reaction {
   if temper.is_stolen(steps, at) { return :stolen }
-  if temper.is_forgiving(morning.grudges, steps, at) { return :hummed }
+  if temper.is_hummed(morning.grudges, steps, at) { return :hummed }
   if temper.is_eaten(steps, at) { :eaten } else { :none_shown }
 }

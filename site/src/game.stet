@@ -35,7 +35,7 @@ pub helper play(number: Number) {
 
   // Views draw the board from this, since the saved one already has a replay's ending.
   pub live notebook = @replay.showing?.before else @saved.notebook
-  pub live outcome = @notebook.known(@routine)
+  pub live outcome = @notebook.known_outcome(@routine)
   pub live replay_cost = @notebook.cost_to_replay(@routine)
   pub live answer_cost = @notebook.cost_to_submit(@routine)
   pub live can_halve = @routine.size() >= 2
@@ -67,7 +67,7 @@ pub helper play(number: Number) {
   // spoilers.stet proves this of the plain functions. Here it's checked of the page's own state,
   // after every event of every page test.
   tested claim if @routine != Routine.whole()
-      and @saved.notebook.earlier.all(trial => trial.routine != @routine)
+      and @saved.notebook.first_hunt.all(trial => trial.routine != @routine)
       and @saved.notebook.trials.all(trial => trial.routine != @routine) {
     (@saved.notebook.is_old_news(@routine)
         or (@scene.pose == :standing and @report.tone is :neutral | :refused))

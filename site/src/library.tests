@@ -65,8 +65,8 @@ test "the second search's score doesn't change, on any morning" {
   var lines = List<Text>()
   for number in 1..=last_number {
     morning = story(number).morning
-    for known in morning.grudges {
-      lines.push("{number}: {search_again(morning, known)?.tries() else 0}")
+    for known_grudge in morning.grudges {
+      lines.push("{number}: {search_again(morning, known_grudge)?.tries() else 0}")
     }
   }
 

@@ -4,12 +4,12 @@ import ./needs
 import ./notebook { Notebook }
 import ./routine { Position, Routine, Schedule }
 
-pub type Mark = unmarked | stranded | hummed | stolen | matters | spare
+pub type Mark = unmarked | stuck | hummed | stolen | matters | spare
 
 pub fn at(notebook: Notebook, routine: Routine, seen: [Event], position: Position) -> Mark {
   spec morning = notebook.morning
   spec shorter = routine.without(position)
-  claim (result == :stranded)
+  claim (result == :stuck)
     == (routine.kept[position] and not needs.is_supported(morning.schedule, routine, position))
 
   // What a tag says is true, and has been seen or follows from the known grudge.
@@ -30,7 +30,7 @@ pub fn at(notebook: Notebook, routine: Routine, seen: [Event], position: Positio
   }
 
   if not routine.kept[position] { return :unmarked }
-  if not needs.is_supported(notebook.morning.schedule, routine, position) { return :stranded }
+  if not needs.is_supported(notebook.morning.schedule, routine, position) { return :stuck }
   reaction = seen.first_where(event => event.position == position)?.reaction
   if reaction == :hummed { return :hummed }
   if reaction == :stolen { return :stolen }
@@ -47,7 +47,7 @@ pub fn at(notebook: Notebook, routine: Routine, seen: [Event], position: Positio
 pub fn text(mark: Mark, schedule: Schedule, position: Position) -> Text {
   match mark {
     :unmarked => ""
-    :stranded => if needs.supplier(schedule, position) is some(at) {
+    :stuck => if needs.supplier(schedule, position) is some(at) {
       "needs {at + 1}"
     } else {
       "stuck"

@@ -94,16 +94,18 @@ fn Score.tassels(self) -> Int { 1 + Int(@steps <= 2) + Int(@tries < 18) }
 data Model {
   tried: List<List<Int>> = [],
   score: Score? = none,
-  known: Int? = none,  // These two are for a second hunt.
-  earlier: List<List<Int>> = [],
+  known_grudge: Int? = none,  // These two are for a second hunt.
+  first_hunt: List<List<Int>> = [],
 }
 
-fn Model.is_practice(self) -> Bool { @score is not none and @known is none }
+fn Model.is_practice(self) -> Bool { @score is not none and @known_grudge is none }
 
-fn Model.has_seen(self, routine: List<Int>) -> Bool { @tried.has(routine) or @earlier.has(routine) }
+fn Model.has_seen(self, routine: List<Int>) -> Bool {
+  @tried.has(routine) or @first_hunt.has(routine)
+}
 
 fn Model.is_old_news(self, routine: List<Int>) -> Bool {
-  @known is some(grudge) and is_possible(routine) and ending(routine).completed.has(grudge)
+  @known_grudge is some(grudge) and is_possible(routine) and ending(routine).completed.has(grudge)
 }
 
 fn Model.pay_for(edit self, routine: List<Int>) {
@@ -175,16 +177,16 @@ fn expect_hunt(tab: BrowserTab, model: Model, routine: List<Int>, was_refused: B
   (words, pose) = model.stage(routine)
   expect kept(tab) == routine and tries(tab) == model.tried.size
   expect is_practice(tab) == model.is_practice()
-  expect is_second_hunt(tab) == (model.known is not none)
+  expect is_second_hunt(tab) == (model.known_grudge is not none)
   expect tab.is_visible("Start over") == model.is_practice()
   expect tab.count(css("nav .earned")) == (model.score?.tassels() else 0)
   expect headline(tab) == if was_refused { "That's not the answer yet." } else { words }
   expect tab.attribute(css(".yard"), "aria-label") == "La Duquesa, {pose}"
   expect marks(tab) == routine.filter_map(card => model.tag(routine, card))
 
-  endings: List<Text> =
-    (model.earlier + model.tried).reversed().map(tried => if sits(tried) { "sat" } else { "stood" })
-  expect tab.texts(css(".logbook .ending")) == endings + ["sat"]
+  endings: List<Text> = (model.first_hunt + model.tried).reversed()
+    .map(tried => if sits(tried) { "sat" } else { "stood" })
+  expect tab.texts(css(".notebook .ending")) == endings + ["sat"]
 
   replay_cost = if not model.can_replay(routine) {
     ""
@@ -340,7 +342,7 @@ fn solve_with(tab: BrowserTab, edit rng: Rng, cause: List<Int>) -> Model {
   keep_only(tab, routine)
   expect answer_and_trim(tab, edit model, edit routine)
   score = Score { tries: model.tried.size, steps: cause.size }
-  Model { score, known: cause.last(), earlier: model.tried }
+  Model { score, known_grudge: cause.last(), first_hunt: model.tried }
 }
 
 test "two tabs show what the model does of a second hunt, after either grudge" {
@@ -364,7 +366,12 @@ test "two tabs show what the model does of a second hunt, after either grudge" {
 
 fn expect_both_comics(tabs: [BrowserTab], model: Model, answer: [Int]) {
   score = model.score else panic("the first hunt was solved")
-  (first, search_tries) = if model.known == socks { (short_cause, 29) } else { (long_cause, 18) }
+  (first, search_tries) = if model.known_grudge == socks {
+    (short_cause, 29)
+  } else {
+    (long_cause, 18)
+  }
+
   for tab in tabs {
     expect panels(tab) == first + answer
     expect efforts(tab).filter_map(text => text.cut(' ').0.to_int())

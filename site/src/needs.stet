@@ -13,7 +13,7 @@ pub fn is_possible(schedule: Schedule, routine: Routine) -> Bool {
 }
 
 // The kept steps that can't be done, which are why a routine is impossible.
-pub fn stranded(schedule: Schedule, routine: Routine) -> List<Position> {
+pub fn stuck(schedule: Schedule, routine: Routine) -> List<Position> {
   claim result.is_empty() == is_possible(schedule, routine)
   claim every at in 0..step_count {
     result.has(at) == (routine.kept[at] and not is_supported(schedule, routine, at))
@@ -52,7 +52,7 @@ spec fn relies_on(schedule: Schedule, routine: Routine, later: Position, at: Pos
 }
 
 // Mends a routine by leaving out the steps that can't be done, and those that depend on them.
-pub fn without_stranded(schedule: Schedule, routine: Routine) -> Routine {
+pub fn without_stuck(schedule: Schedule, routine: Routine) -> Routine {
   claim is_possible(schedule, result)
   claim every at in 0..step_count {
     result.kept[at] == (routine.kept[at] and is_supported(schedule, result, at))

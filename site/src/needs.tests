@@ -2,9 +2,9 @@ import ./helpers { schedule_of }
 
 const loading = schedule_of([:blanket, :saddle, :whistle, :basket, :melon])
 
-test "a step is stranded without the one that it needs" {
-  expect stranded(loading, Routine.keeping([0, 2, 3, 4])) == [3]
-  expect stranded(loading, Routine.keeping([1, 4])) == [1, 4]
+test "a step is stuck without the one that it needs" {
+  expect stuck(loading, Routine.keeping([0, 2, 3, 4])) == [3]
+  expect stuck(loading, Routine.keeping([1, 4])) == [1, 4]
   expect is_possible(loading, Routine.keeping([0, 1, 3]))
   expect is_possible(loading, Routine.empty())
 }
@@ -24,7 +24,7 @@ test "only a step that nothing relies on is removable" {
 
 test "both ways of mending follow a whole chain of needs" {
   expect with_suppliers(loading, Routine.keeping([4])).positions() == [0, 1, 3, 4]
-  expect without_stranded(loading, Routine.keeping([1, 2, 3, 4])).positions() == [2]
+  expect without_stuck(loading, Routine.keeping([1, 2, 3, 4])).positions() == [2]
 }
 
 test "one step is put back for two that need it, though it comes twice" {

@@ -1,5 +1,5 @@
-// The record of one attempt at a morning. The player and the automatic search each keep one, so
-// they pay for their tries by the same rules.
+// The record of one hunt. The player and the automatic search each keep one, so they pay for their
+// tries by the same rules.
 import ./morning { Morning, is_answer }
 import ./routine { Position, Routine, step_count }
 import ./temper { Grudge }
@@ -13,14 +13,14 @@ pub type Verdict = impossible | old_news | stands | spare(Position) | accepted
 
 pub type Notebook {
   pub readonly morning: Morning,
-  pub readonly known_grudge: Grudge?,  // Only a second hunt has one.
-  pub readonly earlier: List<Trial>,   // A second hunt has these from the first, for free.
-  pub readonly trials: List<Trial>,    // Each of these cost a try.
+  pub readonly known_grudge: Grudge?,    // Only a second hunt has one.
+  pub readonly first_hunt: List<Trial>,  // A second hunt has the first's trials, for free.
+  pub readonly trials: List<Trial>,      // Each of these cost a try.
   pub readonly answer: Routine?,
 }
   claim if @known_grudge is some(grudge) { @morning.grudges.has(grudge) }
   // Every trial was possible, and ended as it would with a fresh llama, whatever came before it.
-  claim every trial in @earlier { is_true(@morning, trial) }
+  claim every trial in @first_hunt { is_true(@morning, trial) }
   claim every trial in @trials { is_true(@morning, trial) }
   // Nobody pays twice for a routine, or at all for the whole morning, which they've already seen.
   claim every i, trial in @trials {
@@ -28,33 +28,39 @@ pub type Notebook {
   }
   // Nor do they pay for a routine from the first hunt, or for old news.
   claim every trial in @trials {
-    not is_tried(@earlier, trial.routine) and not repeats(@morning, @known_grudge, trial.routine)
+    not is_tried(@first_hunt, trial.routine)
+      and not counts_as_old_news(@morning, @known_grudge, trial.routine)
   }
   claim if @answer is some(answer) {
-    is_answer(@morning, answer) and not repeats(@morning, @known_grudge, answer)
+    is_answer(@morning, answer) and not counts_as_old_news(@morning, @known_grudge, answer)
   }
   // The answer's checks have all been paid for, so loading it again costs nothing.
-  claim if @answer is some(answer) { has_evidence(@morning, @earlier, @trials, answer) }
+  claim if @answer is some(answer) { has_evidence(@morning, @first_hunt, @trials, answer) }
 
 spec fn is_true(morning: Morning, trial: Trial) -> Bool {
   morning.allows(trial.routine) and trial.does_sit == morning.sits(trial.routine)
 }
 
 // The rule for old news: a possible routine that completes the known grudge.
-pub spec fn repeats(morning: Morning, known_grudge: Grudge?, routine: Routine) -> Bool {
+spec fn counts_as_old_news(morning: Morning, known_grudge: Grudge?, routine: Routine) -> Bool {
   known_grudge is some(grudge)
     and morning.allows(routine)
     and temper.completes(grudge, routine.steps(morning.schedule))
 }
 
-spec fn has_evidence(morning: Morning, earlier: [Trial], trials: [Trial], answer: Routine) -> Bool {
-  is_seen(earlier, trials, answer) and every at in 0..step_count {
-    if morning.can_remove(answer, at) { is_seen(earlier, trials, answer.without(at)) }
+spec fn has_evidence(
+  morning: Morning,
+  first_hunt: [Trial],
+  trials: [Trial],
+  answer: Routine,
+) -> Bool {
+  is_seen(first_hunt, trials, answer) and every at in 0..step_count {
+    if morning.can_remove(answer, at) { is_seen(first_hunt, trials, answer.without(at)) }
   }
 }
 
-spec fn is_seen(earlier: [Trial], trials: [Trial], routine: Routine) -> Bool {
-  routine == Routine.whole() or is_tried(earlier, routine) or is_tried(trials, routine)
+spec fn is_seen(first_hunt: [Trial], trials: [Trial], routine: Routine) -> Bool {
+  routine == Routine.whole() or is_tried(first_hunt, routine) or is_tried(trials, routine)
 }
 
 spec fn is_tried(trials: [Trial], routine: Routine) -> Bool {
@@ -63,18 +69,18 @@ spec fn is_tried(trials: [Trial], routine: Routine) -> Bool {
 
 pub fn Notebook.new(morning: Morning) -> Notebook {
   claim result.morning == morning and result.is_blank()
-  claim result.known_grudge is none and result.earlier.is_empty()
+  claim result.known_grudge is none and result.first_hunt.is_empty()
 
-  Notebook { morning, known_grudge: none, earlier: [], trials: [], answer: none }
+  Notebook { morning, known_grudge: none, first_hunt: [], trials: [], answer: none }
 }
 
 // For a second hunt by someone who is told one grudge, and has tried nothing.
 pub fn Notebook.knowing(morning: Morning, grudge: Grudge) -> Notebook {
   proved require morning.grudges.has(grudge)
   claim result.morning == morning and result.is_blank()
-  claim result.known_grudge == grudge and result.earlier.is_empty()
+  claim result.known_grudge == grudge and result.first_hunt.is_empty()
 
-  Notebook { morning, known_grudge: grudge, earlier: [], trials: [], answer: none }
+  Notebook { morning, known_grudge: grudge, first_hunt: [], trials: [], answer: none }
 }
 
 // For the second hunt that follows this one, once this one is solved.
@@ -85,25 +91,27 @@ pub fn Notebook.second_hunt(self) -> Notebook? {
       and next.is_blank()
       and next.known_grudge is not none
       and next.known_grudge == @morning.blamed(answer)
-      and next.earlier == @trials
+      and next.first_hunt == @trials
   }
 
   known_grudge = @morning.blamed(try @answer)
-  Notebook { morning: @morning, known_grudge, earlier: @trials, trials: [], answer: none }
+  Notebook { morning: @morning, known_grudge, first_hunt: @trials, trials: [], answer: none }
 }
 
 pub spec fn Notebook.is_blank(self) -> Bool { @trials.is_empty() and @answer is none }
 
 // Whether the two began alike, whatever has been tried in each since.
 pub spec fn Notebook.began_as(self, other: Notebook) -> Bool {
-  @morning == other.morning and @known_grudge == other.known_grudge and @earlier == other.earlier
+  @morning == other.morning
+    and @known_grudge == other.known_grudge
+    and @first_hunt == other.first_hunt
 }
 
 pub fn Notebook.tries(self) -> Int { @trials.size }
 
 // Whether the routine has been paid for, or else is the whole morning, which everyone has seen.
 pub spec fn Notebook.has_seen(self, routine: Routine) -> Bool {
-  is_seen(@earlier, @trials, routine)
+  is_seen(@first_hunt, @trials, routine)
 }
 
 // The trial that shows how a routine ends, if it has been seen.
@@ -112,16 +120,16 @@ pub fn Notebook.entry(self, routine: Routine) -> Trial? {
   claim if result is some(trial) { trial.routine == routine and is_true(@morning, trial) }
 
   if routine == Routine.whole() { return Trial { routine, does_sit: true } }
-  if @earlier.first_where(trial => trial.routine == routine) is some(trial) { return trial }
+  if @first_hunt.first_where(trial => trial.routine == routine) is some(trial) { return trial }
   @trials.first_where(trial => trial.routine == routine)
 }
 
 // The steps that complete the known grudge, if this routine is old news.
 pub fn Notebook.old_news(self, routine: Routine) -> List<Position>? {
-  claim (result is not none) == repeats(@morning, @known_grudge, routine)
-  claim if result is some(named) and @known_grudge is some(known) {
+  claim (result is not none) == counts_as_old_news(@morning, @known_grudge, routine)
+  claim if result is some(named) and @known_grudge is some(grudge) {
     any places: List<Int> {
-      temper.offends_at(known, routine.steps(@morning.schedule), places)
+      temper.offends_at(grudge, routine.steps(@morning.schedule), places)
         and named.size == places.size
         and every i, place in places { routine.positions().get(place) == named[i] }
     }
@@ -136,7 +144,7 @@ pub fn Notebook.old_news(self, routine: Routine) -> List<Position>? {
 }
 
 pub fn Notebook.is_old_news(self, routine: Routine) -> Bool {
-  claim result == repeats(@morning, @known_grudge, routine)
+  claim result == counts_as_old_news(@morning, @known_grudge, routine)
   claim if result { @morning.sits(routine) }
 
   @old_news(routine) is not none
@@ -150,7 +158,7 @@ pub fn Notebook.may_watch(self, routine: Routine) -> Bool {
 }
 
 // How a routine ends, if that can be told without spending a try.
-pub fn Notebook.known(self, routine: Routine) -> Outcome? {
+pub fn Notebook.known_outcome(self, routine: Routine) -> Outcome? {
   claim if result is some(outcome) { outcome == true_outcome(@morning, routine) }
   claim (result is none)
     == (@morning.allows(routine) and not @has_seen(routine) and not @is_old_news(routine))
@@ -177,13 +185,13 @@ pub fn Notebook.replay(edit self, routine: Routine) -> ignorable Outcome {
 
   // A routine is free if it's impossible, has been seen or is old news. Any other costs one try.
   claim if result == :impossible { @trials == old @trials }
-  claim if (old self).known(routine) is none {
+  claim if (old self).known_outcome(routine) is none {
     @trials == old @trials + [Trial { routine, does_sit: result == :sits }]
   } else {
     @trials == old @trials
   }
 
-  if @known(routine) is some(outcome) { return outcome }
+  if @known_outcome(routine) is some(outcome) { return outcome }
   does_sit = @morning.sits(routine)
   @trials.push(Trial { routine, does_sit })
   if does_sit { :sits } else { :stands }
@@ -202,7 +210,7 @@ pub fn Notebook.submit(edit self, routine: Routine) -> Verdict {
   // A refused answer is paid for too.
   claim result is :impossible | :old_news or @has_seen(routine)
   claim if result is :spare(at) {
-    is_spare(@morning, routine, at) and @known(routine.without(at)) == :sits
+    is_spare(@morning, routine, at) and @known_outcome(routine.without(at)) == :sits
   }
 
   claim @began_as(old self)
@@ -222,7 +230,7 @@ pub fn Notebook.submit(edit self, routine: Routine) -> Verdict {
   }
 
   // Giving an answer again, as loading a save does, is free.
-  claim if has_evidence(@morning, @earlier, old @trials, routine) { @trials == old @trials }
+  claim if has_evidence(@morning, @first_hunt, old @trials, routine) { @trials == old @trials }
 
   // Apart from the answer itself, nobody pays for a replay that the check could have done without.
   claim every i in old @trials.size..@trials.size {
@@ -243,7 +251,7 @@ pub fn Notebook.submit(edit self, routine: Routine) -> Verdict {
 
   // Replaying the answer taught nothing about its cuts, so the quote still counts the untried ones.
   prove every at in positions {
-    @known(routine.without(at)) == before.known(routine.without(at))
+    @known_outcome(routine.without(at)) == before.known_outcome(routine.without(at))
   }
 
   prove not shows_spare(before, routine)
@@ -252,14 +260,15 @@ pub fn Notebook.submit(edit self, routine: Routine) -> Verdict {
 
     // Each cut is a different routine, so paying for one never pays for a later one.
     invariant every later in done..positions.size {
-      @known(routine.without(positions[later])) == before.known(routine.without(positions[later]))
+      @known_outcome(routine.without(positions[later]))
+        == before.known_outcome(routine.without(positions[later]))
     }
 
     // She stood without each step so far, and the notebook shows it.
-    invariant every earlier in 0..done { not is_spare(@morning, routine, positions[earlier]) }
-    invariant every earlier in 0..done {
-      if @morning.can_remove(routine, positions[earlier]) {
-        @saw_her_stand(routine.without(positions[earlier]))
+    invariant every i in 0..done { not is_spare(@morning, routine, positions[i]) }
+    invariant every i in 0..done {
+      if @morning.can_remove(routine, positions[i]) {
+        @saw_her_stand(routine.without(positions[i]))
       }
     }
 
@@ -293,25 +302,27 @@ spec fn is_needed_check(notebook: Notebook, routine: Routine, tried: Routine) ->
 
 spec fn shows_spare(notebook: Notebook, routine: Routine) -> Bool {
   any at in 0..step_count {
-    routine.kept[at] and notebook.known(routine.without(at)) == :sits
+    routine.kept[at] and notebook.known_outcome(routine.without(at)) == :sits
   }
 }
 
 // A step that the trials so far, or the known grudge, already show she'll sit without.
 fn Notebook.known_spare(self, routine: Routine) -> Position? {
   claim (result is none) == not shows_spare(self, routine)
-  claim if result is some(at) { routine.kept[at] and @known(routine.without(at)) == :sits }
+  claim if result is some(at) {
+    routine.kept[at] and @known_outcome(routine.without(at)) == :sits
+  }
 
-  routine.positions().first_where(at => @known(routine.without(at)) == :sits)
+  routine.positions().first_where(at => @known_outcome(routine.without(at)) == :sits)
 }
 
 pub fn Notebook.cost_to_replay(self, routine: Routine) -> Int {
-  if @known(routine) is none { 1 } else { 0 }
+  if @known_outcome(routine) is none { 1 } else { 0 }
 }
 
 // The most tries that giving this answer could cost.
 pub fn Notebook.cost_to_submit(self, routine: Routine) -> Int {
-  outcome = @known(routine)
+  outcome = @known_outcome(routine)
   if outcome == :impossible or outcome == :stands or @is_old_news(routine) { return 0 }
   own_cost = @cost_to_replay(routine)
   if @known_spare(routine) is not none { return own_cost }
@@ -320,7 +331,7 @@ pub fn Notebook.cost_to_submit(self, routine: Routine) -> Int {
 
 // How many of these steps it would cost a try to leave out.
 fn Notebook.untried_cuts(self, routine: Routine, positions: [Position]) -> Int {
-  positions.count(at => @known(routine.without(at)) is none)
+  positions.count(at => @known_outcome(routine.without(at)) is none)
 }
 
 // The shortest routine that's been seen to make her sit, and isn't old news. Of equally short ones,
@@ -335,7 +346,7 @@ pub fn Notebook.shortest_sit(self) -> Routine? {
   }
 
   var shortest: Routine? = if @is_old_news(Routine.whole()) { none } else { Routine.whole() }
-  all = @earlier + @trials
+  all = @first_hunt + @trials
   for done, trial in all {
     invariant every routine: Routine {
       if @saw_new_sit(routine) and is_seen([], all[..done], routine) {

@@ -55,9 +55,9 @@ fn near_answer(flips: [Early]) -> Routine {
   routine
 }
 
-test "an answer never costs more than was quoted" (earlier: List<List<Early>>, last: List<Early>) {
+test "an answer never costs more than was quoted" (tried: List<List<Early>>, last: List<Early>) {
   var notebook = Notebook(noisy)
-  for flips in earlier { notebook.replay(near_answer(flips)) }
+  for flips in tried { notebook.replay(near_answer(flips)) }
   (before, quoted) = (notebook.tries(), notebook.cost_to_submit(near_answer(last)))
   verdict = notebook.submit(near_answer(last))
   expect notebook.tries() - before <= quoted
@@ -81,7 +81,7 @@ fn second_hunt_after(tries: [List<Int>]) -> Notebook {
 
 test "a second hunt counts from 0, and the first's routines are free" {
   var notebook = second_hunt_after([[1], [1, 5]])
-  expect notebook.known_grudge == touchy.grudges[0] and notebook.earlier.size == 5
+  expect notebook.known_grudge == touchy.grudges[0] and notebook.first_hunt.size == 5
   expect notebook.replay(Routine.keeping([1])) == :stands and notebook.tries() == 0
   expect notebook.cost_to_submit(Routine.keeping([1, 5])) == 1
   expect notebook.submit(Routine.keeping([1, 5])) == :accepted and notebook.tries() == 1

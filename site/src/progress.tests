@@ -39,7 +39,7 @@ test "two tabs share a notebook, even while both are replaying" {
   second.click("Replay")
   wait(10s)
   for tab in [first, second] {
-    expect tab.texts(css(".logbook .ending")) == ["sat", "stood", "sat"]
+    expect tab.texts(css(".notebook .ending")) == ["sat", "stood", "sat"]
   }
 
   second.click("Give as answer")

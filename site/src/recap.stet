@@ -65,7 +65,7 @@ pub fn lines(morning: Morning) -> List<Line> {
 
     if temper.is_stolen(morning.schedule, position) {
       told.push(Line { position, turn: :stolen })
-    } else if temper.is_forgiving(morning.grudges, morning.schedule, position) {
+    } else if temper.is_hummed(morning.grudges, morning.schedule, position) {
       told.push(Line { position, turn: :made_up_for(counted_before(morning, position)) })
     }
 

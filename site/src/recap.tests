@@ -30,7 +30,7 @@ test "two grudges can count different copies of a step" {
     == "“Offer an apple” (5) made up for “Take her photo” (1), “Put on her hat” (2) and “Take her photo” (3)."
 }
 
-// The ticket's words, in one pass over the morning, with none of temper.stet.
+// The rules in README.md, in one pass over the morning, with none of temper.stet.
 fn plain_lines(schedule: Schedule, grudges: [Grudge]) -> List<Line> {
   var told = List<Line>(), counted = List<Position>(), is_goat_hungry = false
   var progress = List.filled(grudges.size, 0)
@@ -78,7 +78,7 @@ const few_steps: List<Step> = [:hat, :photo, :map, :goat, :apple, :carrot]
 
 type Choice = Int where 0 <= it < 6
 
-test "so do those of a morning that's full of repeats" (choices: [Choice; 27]) {
+test "so do those of a morning that's full of repeated steps" (choices: [Choice; 27]) {
   steps = choices.map(choice => few_steps[choice]) + [:hat, :photo, :map]
   expect_true_lines(morning_of(steps, [
     [:hat, :photo, :map],

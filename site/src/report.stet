@@ -52,7 +52,7 @@ pub fn of_routine(story: Story, notebook: Notebook, routine: Routine) -> Report 
     }
   }
 
-  (tone, headline, detail) = match notebook.known(routine) {
+  (tone, headline, detail) = match notebook.known_outcome(routine) {
     none => (Tone.neutral, "{steps}, not tried yet.", "Will a fresh {story.llama} sit, or stand?")
     some(:impossible) => (
       Tone.refused,
@@ -126,11 +126,11 @@ pub proof fn a_free_refusal_cites_what_is_so(before: Notebook, answer: Routine) 
 
 // Says why a routine is impossible. The first stuck step is named, and the cards mark the rest.
 fn gaps(schedule: Schedule, routine: Routine) -> Text {
-  stranded = needs.stranded(schedule, routine)
-  supplier = needs.supplier(schedule, stranded[0]) else panic("the whole morning meets every need")
-  reason = "{step_name(schedule, stranded[0])} needs {step_name(schedule, supplier)} first."
-  others = (stranded.size - 1).with_noun("more step is", "more steps are")
-  if stranded.size == 1 { reason } else { "{reason} {others} stuck too." }
+  stuck = needs.stuck(schedule, routine)
+  supplier = needs.supplier(schedule, stuck[0]) else panic("the whole morning meets every need")
+  reason = "{step_name(schedule, stuck[0])} needs {step_name(schedule, supplier)} first."
+  others = (stuck.size - 1).with_noun("more step is", "more steps are")
+  if stuck.size == 1 { reason } else { "{reason} {others} stuck too." }
 }
 
 pub fn step_name(schedule: Schedule, at: Position) -> Text { "“{schedule[at].label}” ({at + 1})" }

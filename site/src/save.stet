@@ -49,9 +49,9 @@ pub fn Save.second_search(self, morning: Morning) -> Notebook? {
 pub fn Save.second_score(self, morning: Morning) -> Score? {
   claim if result is some(both) {
     @second_notebook(morning) is some(won)
-      and @second_search(morning) is some(rival)
+      and @second_search(morning) is some(search)
       and both.player.tries == won.trials.size
-      and both.search.tries == rival.trials.size
+      and both.search.tries == search.trials.size
       and won.answer is some(answer)
       and @is_other_answer(morning, answer)
   }
@@ -76,8 +76,8 @@ pub fn Save.is_second_open(self, morning: Morning) -> Bool {
 spec fn Save.is_other_answer(self, morning: Morning, routine: Routine) -> Bool {
   is_answer(morning, routine)
     and @scored_notebook(morning).answer is some(first)
-    and morning.blamed(first) is some(known)
-    and not temper.completes(known, routine.steps(morning.schedule))
+    and morning.blamed(first) is some(known_grudge)
+    and not temper.completes(known_grudge, routine.steps(morning.schedule))
 }
 
 // Only an edited save has practice beside an unsolved morning, or a second hunt with nothing to

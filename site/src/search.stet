@@ -23,16 +23,16 @@ pub fn search(morning: Morning) -> Notebook {
 // No answer has a treat, since she'd still sit without it. And with the treats gone, a cut can
 // neither make her sit nor make old news. So any answer is within one of the leads, which she then
 // sits after, and narrowing that lead ends in an answer.
-pub fn search_again(morning: Morning, known: Grudge) -> Notebook? {
-  proved require morning.grudges.has(known)
+pub fn search_again(morning: Morning, known_grudge: Grudge) -> Notebook? {
+  proved require morning.grudges.has(known_grudge)
   claim if result is some(found) {
-    found.began_as(Notebook.knowing(morning, known)) and found.answer is not none
+    found.began_as(Notebook.knowing(morning, known_grudge)) and found.answer is not none
   }
 
   // It also asks what's old news, which only depends on the grudge that it knows.
   claim never uses temper.slights except [Notebook.replay, Notebook.submit, Notebook.old_news]
 
-  var notebook = Notebook.knowing(morning, known)
+  var notebook = Notebook.knowing(morning, known_grudge)
   for lead in leads(notebook) {
     if notebook.replay(lead) != :sits { continue }
     narrow(edit notebook, lead)
@@ -53,7 +53,7 @@ fn leads(notebook: Notebook) -> List<Routine> {
     waiting.retain(routine => routine != longest)
     if notebook.old_news(longest) is some(slights) {
       for at in slights {
-        waiting.push(needs.without_stranded(schedule, longest.without(at)))
+        waiting.push(needs.without_stuck(schedule, longest.without(at)))
       }
     } else if not found.any(lead => longest.positions().all(at => lead.kept[at])) {
       found.push(longest)
@@ -90,7 +90,7 @@ fn trim(edit notebook: Notebook, start: Routine, width: Int) -> Routine {
   var best = copy start
   latest_first = start.positions().reversed()
   for run in latest_first.chunks(width) {
-    shorter = needs.without_stranded(notebook.morning.schedule, without_all(best, run))
+    shorter = needs.without_stuck(notebook.morning.schedule, without_all(best, run))
 
     // Nobody needs a try to learn that a llama who has been left alone stands.
     if shorter != Routine.empty() and notebook.replay(shorter) == :sits { best = shorter }

@@ -30,7 +30,7 @@ test "it copes with a cause of one step, and of all thirty" {
 test "the second search leaves out the treats and the known grudge, and pays for each lead" {
   friday = library.story(5).morning
   found = search_again(friday, [:trim_toes, :socks]) else panic("she minds the hen too")
-  expect found.earlier.is_empty() and found.answer == Routine.keeping([8, 10, 12, 20, 24])
+  expect found.first_hunt.is_empty() and found.answer == Routine.keeping([8, 10, 12, 20, 24])
   expect Routine.whole().positions().filter(at => not found.trials[0].routine.kept[at])
     == [2, 6, 17, 27]
 
@@ -49,10 +49,10 @@ test "a grudge that only a treat can part from the known one isn't there to find
 }
 
 // Whether a first hunt would accept the routine, and it doesn't complete the known grudge.
-fn is_other_answer(morning: Morning, known: Grudge, routine: Routine) -> Bool {
+fn is_other_answer(morning: Morning, known_grudge: Grudge, routine: Routine) -> Bool {
   var notebook = Notebook(morning)
   notebook.submit(routine) == :accepted
-    and not temper.is_offended(known, routine.steps(morning.schedule))
+    and not temper.is_offended(known_grudge, routine.steps(morning.schedule))
 }
 
 // An answer is a grudge's steps and what they need, and in these mornings no needed step comes
@@ -66,9 +66,9 @@ test "on every morning, the second search ends in an answer exactly when there's
     candidates = morning.grudges
       .flat_map(grudge => occurrences(morning.schedule, grudge, 0))
       .map(places => needs.with_suppliers(morning.schedule, Routine.keeping(places)))
-    for known in morning.grudges {
-      others = candidates.filter(routine => is_other_answer(morning, known, routine))
-      if search_again(morning, known)?.answer is some(answer) {
+    for known_grudge in morning.grudges {
+      others = candidates.filter(routine => is_other_answer(morning, known_grudge, routine))
+      if search_again(morning, known_grudge)?.answer is some(answer) {
         expect others.has(answer)
       } else {
         expect others.is_empty()
@@ -85,15 +85,15 @@ test "on a short morning, it finds another answer exactly when any routine is on
   var rng = random.new(14), offered = 0, refused = 0
   while offered < 150 or refused < 150 {
     steps = List.filled_by(8, _ => choices[rng.below(choices.size)])
-    known: Grudge = rng.sample(suspects, 2)
+    known_grudge: Grudge = rng.sample(suspects, 2)
     other: Grudge = rng.sample(suspects, rng.between(2, 3))
-    morning = Morning.of(schedule_of(steps), [known, other]) else continue
+    morning = Morning.of(schedule_of(steps), [known_grudge, other]) else continue
     if occurrences(steps, other, 0).is_empty() { continue }
     has_other = any bits in 0..256 {
-      is_other_answer(morning, known, Routine.keeping(places_of(bits)))
+      is_other_answer(morning, known_grudge, Routine.keeping(places_of(bits)))
     }
 
-    expect (search_again(morning, known) is not none) == has_other
+    expect (search_again(morning, known_grudge) is not none) == has_other
     if has_other { offered += 1 } else { refused += 1 }
   }
 }

@@ -27,7 +27,7 @@ test "the offer hides the search's rows, and leads to a board that shows the kno
     expect is_second_hunt(tab) and tries(tab) == 0 and kept(tab).size == 30
     expect tab.texts(css(".known li")) == ["Trim her toenails", "Pull on her socks"]
     expect tab.is_visible("The search took 29") and not tab.is_visible("Start over")
-    expect tab.texts(css(".logbook .ending")) == ["stood", "stood", "sat", "sat"]
+    expect tab.texts(css(".notebook .ending")) == ["stood", "stood", "sat", "sat"]
     tab.reload()
     expect is_second_hunt(tab)
     tab.click("First result")
@@ -42,7 +42,7 @@ test "the first hunt's routines stay free, below the line where the second's beg
   keep_only(tab, [1])
   replay(tab)
   expect tries(tab) == 1
-  expect tab.texts(css(".logbook .count, .logbook .divide"))
+  expect tab.texts(css(".notebook .count, .notebook .divide"))
     == ["1", "The second hunt's tries begin above this line.", "3", "2", "1", "–"]
 }
 

@@ -20,8 +20,8 @@ table bearing(outcome: Outcome?) -> (Pose, Mood) {
 pub fn at_rest(story: Story, routine: Routine, outcome: Outcome?) -> Scene {
   schedule = story.morning.schedule
   (pose, mood) = bearing(outcome)
-  loose = needs.stranded(schedule, routine).map(at => schedule[at])
-  Scene { coat: story.coat, done: routine.steps(schedule), loose, pose, mood }
+  stuck = needs.stuck(schedule, routine).map(at => schedule[at])
+  Scene { coat: story.coat, done: routine.steps(schedule), stuck, pose, mood }
 }
 
 // She keeps a straight face until the end, apart from enjoying her treats.

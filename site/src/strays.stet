@@ -55,7 +55,7 @@ fn is_good_puzzle(morning: Morning) -> Bool {
   (first, second) = Routine.whole().halves()
   if morning.grudges[0] == morning.grudges[1] { return false }
   if morning.sits(first) or morning.sits(second) { return false }
-  if not any at in 0..step_count { temper.is_forgiving(morning.grudges, morning.schedule, at) } {
+  if not any at in 0..step_count { temper.is_hummed(morning.grudges, morning.schedule, at) } {
     return false
   }
 

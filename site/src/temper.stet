@@ -83,8 +83,8 @@ pub fn is_eaten(steps: [Step], at: Size) -> Bool {
   steps[at].kind == :treat and not is_stolen(steps, at)
 }
 
-// The places of the steps that she's holding against you at the end. A treat makes her forget an
-// unfinished grudge, but once it's complete her mind is made up.
+// The places of the steps that she's holding against you at the end. A treat cancels an unfinished
+// grudge, but once it's complete her mind is made up.
 pub fn slights(grudge: Grudge, steps: [Step]) -> List<Int> {
   claim if result.size == grudge.size { offends_at(grudge, steps, result) }
   claim every places: List<Int> {
@@ -143,7 +143,7 @@ pub fn sits(grudges: [Grudge], steps: [Step]) -> Bool {
 }
 
 // Whether the step here is a treat that makes her hum.
-pub fn is_forgiving(grudges: [Grudge], steps: [Step], at: Size) -> Bool {
+pub fn is_hummed(grudges: [Grudge], steps: [Step], at: Size) -> Bool {
   require at < steps.size
   claim result == she_hums(grudges, steps, at)
 

@@ -28,12 +28,12 @@ test "either of two grudges is enough, but half of each isn't" {
   expect not sits(grudges, [:hat, :watch])
 }
 
-test "she hums only when a treat makes her forget something" {
-  expect is_forgiving(vanity, [:hat, :apple], 1)
-  expect not is_forgiving(vanity, [:hat, :apple], 0)
-  expect not is_forgiving(vanity, [:photo, :apple], 1)
-  expect not is_forgiving(vanity, [:hat, :goat, :apple], 2)
-  expect not is_forgiving(vanity, [:hat, :photo, :apple], 2)
+test "she hums only when a treat cancels something" {
+  expect is_hummed(vanity, [:hat, :apple], 1)
+  expect not is_hummed(vanity, [:hat, :apple], 0)
+  expect not is_hummed(vanity, [:photo, :apple], 1)
+  expect not is_hummed(vanity, [:hat, :goat, :apple], 2)
+  expect not is_hummed(vanity, [:hat, :photo, :apple], 2)
 }
 
 const few_steps: List<Step> = [:hat, :photo, :map, :goat, :apple]

@@ -20,9 +20,9 @@ pub const on_body: List<Step> = [
 
 pub const on_head: List<Step> = [:halter, :lead, :sunglasses, :hat]
 
-pub view Layer(steps: [Step], wearing: [Step], loose: [Step]) {
+pub view Layer(steps: [Step], wearing: [Step], stuck: [Step]) {
   for step in steps if wearing.has(step) {
-    <g class="piece" class.loose={loose.has(step)} data-gear={step.name}>
+    <g class="piece" class.stuck={stuck.has(step)} data-gear={step.name}>
       if step.kind == :loading { <Load step={step}/> } else { <Tack step={step}/> }
     </g>
   }

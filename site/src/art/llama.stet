@@ -13,13 +13,13 @@ const neck_and_body = """
 pub type Pose = standing | walking | sitting
 pub type Mood = calm | pleased | wary | cross | haughty
 
-// `loose` is gear that has nothing to hold it up, which is drawn floating.
+// `stuck` is gear that lacks what it needs, which is drawn floating.
 pub view Llama(
   coat: Coat,
   wearing: [Step],
   pose: Pose = :standing,
   mood: Mood = :calm,
-  loose: [Step] = [],
+  stuck: [Step] = [],
 ) {
   <g class="llama inked {coat.name} {pose.name} {mood.name}">
     <ellipse class="shadow" cx="146" cy="310" rx="104" ry="9"/>
@@ -38,12 +38,12 @@ pub view Llama(
       }
     </g>
     <g class="trunk">
-      <gear.Layer steps={gear.behind} wearing={wearing} loose={loose}/>
+      <gear.Layer steps={gear.behind} wearing={wearing} stuck={stuck}/>
       <Body/>
-      <gear.Layer steps={gear.on_body} wearing={wearing} loose={loose}/>
+      <gear.Layer steps={gear.on_body} wearing={wearing} stuck={stuck}/>
       <g class="head">
         <Head mood={mood} has_tassels={wearing.has(:tassels)}/>
-        <gear.Layer steps={gear.on_head} wearing={wearing} loose={loose}/>
+        <gear.Layer steps={gear.on_head} wearing={wearing} stuck={stuck}/>
       </g>
     </g>
     if pose == :sitting {

@@ -71,7 +71,7 @@ pub view Picture(step: Step, size: Int) {
     }
     :alone(crop) => {
       <Cropped crop={crop} size={size}>
-        <gear.Layer steps={[step]} wearing={[step]} loose={[]}/>
+        <gear.Layer steps={[step]} wearing={[step]} stuck={[]}/>
       </Cropped>
     }
     :worn(crop) => {

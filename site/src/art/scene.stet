@@ -9,7 +9,7 @@ import ./picture { Picture }
 pub data Scene {
   coat: Coat,
   done: List<Step>,
-  loose: List<Step> = [],
+  stuck: List<Step> = [],
   pose: Pose = :standing,
   mood: Mood = :calm,
   now: Event? = none,  // The step that's being done at this moment.
@@ -29,7 +29,7 @@ pub view Yard(scene: Scene, is_close: Bool = false, ...svg) {
     <Llama
       coat={scene.coat}
       wearing={scene.done}
-      loose={scene.loose}
+      stuck={scene.stuck}
       pose={scene.pose}
       mood={scene.mood}
     />

@@ -62,7 +62,7 @@
 .step[aria-pressed="false"] .label { font-weight: 400; text-decoration: line-through #bfb09a; }
 
 .now { background: var(--highlight); translate: 0 -3px; box-shadow: 0 6px 0 var(--ink); }
-.stuck { border-color: var(--refused); box-shadow: 0 3px 0 var(--refused); background: #ffece6; }
+.step.stuck { border-color: var(--refused); box-shadow: 0 3px 0 var(--refused); background: #ffece6; }
 
 .mark {
   position: absolute;
@@ -79,7 +79,7 @@
 }
 
 .mark:empty { display: none; }
-.stranded { background: var(--refused); }
+.mark.stuck { background: var(--refused); }
 .matters { background: var(--stood); }
 .hummed { background: var(--sat); }
 

@@ -77,7 +77,7 @@ view Card(game: play, at: Position, ...button) {
   mark = marks.at(game.notebook, game.routine, game.seen, at)
   <button
     class="plain step {step.kind.name}"
-    class.stuck={mark == :stranded}
+    class.stuck={mark == :stuck}
     class.now={game.scene.now?.position == at}
     aria-label="{at + 1}. {step.label}"
     aria-describedby="mark-{at}"

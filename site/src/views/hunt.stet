@@ -7,13 +7,13 @@ import ../temper { Grudge }
 import ./board { Board }
 import ./controls { Controls }
 import ./stage { Stage }
-import ./trials { Logbook }
+import ./trials { NotebookPanel }
 
 pub view Hunt(game: play, number: Number, round: Round) {
   <main class="hunt">
     <div class="watching">
       <Stage game={game}/>
-      <Logbook game={game} round={round}/>
+      <NotebookPanel game={game} round={round}/>
     </div>
     <div class="choosing">
       <p class="gossip">

@@ -30,7 +30,7 @@ view Mends(game: play) {
     <button class="small" on.click={game.choose(needs.with_suppliers(schedule, game.routine))}>
       "Put back what's needed"
     </button>
-    <button class="small" on.click={game.choose(needs.without_stranded(schedule, game.routine))}>
+    <button class="small" on.click={game.choose(needs.without_stuck(schedule, game.routine))}>
       "Drop what's stuck"
     </button>
   </div>

@@ -1,5 +1,5 @@
-.logbook header { display: flex; flex-wrap: wrap; align-items: center; gap: 6px; }
-.logbook h2 { margin: 0 auto 0 0; font: 700 1.1rem var(--font-heading); }
+.notebook header { display: flex; flex-wrap: wrap; align-items: center; gap: 6px; }
+.notebook h2 { margin: 0 auto 0 0; font: 700 1.1rem var(--font-heading); }
 .hint { margin: 6px 0 0; color: var(--faint); font-size: 0.85rem; }
 
 .trials { margin: 6px 0 0; padding: 2px; list-style: none; }

@@ -11,12 +11,12 @@ const cells_in_group = 6
 const group_gap = 5
 
 // The player's own trials, newest first. Choosing one brings its steps back.
-pub view Logbook(game: play, round: Round) {
+pub view NotebookPanel(game: play, round: Round) {
   shortest = game.notebook.shortest_sit()
 
-  <section class="logbook" aria-labelledby="logbook-title">
+  <section class="notebook" aria-labelledby="notebook-title">
     <header>
-      <h2 id="logbook-title">"Notebook"</h2>
+      <h2 id="notebook-title">"Notebook"</h2>
       if round == :practice {
         <button
           class="small ghost"
@@ -41,7 +41,7 @@ pub view Logbook(game: play, round: Round) {
       if round == :second {
         <li class="divide">"The second hunt's tries begin above this line."</li>
       }
-      for i, trial in reverse game.notebook.earlier key i {
+      for i, trial in reverse game.notebook.first_hunt key i {
         <Entry game={game} label="{i + 1}" name="First hunt, try {i + 1}" trial={trial}/>
       }
       <Entry

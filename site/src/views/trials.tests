@@ -9,12 +9,12 @@ test "the notebook lists each try, newest first, with a cell for each step" {
   replay(tab)
   keep_only(tab, [7, 30])
   replay(tab)
-  expect tab.texts(css(".logbook .count")) == ["2", "1", "–"]
-  expect tab.texts(css(".logbook .ending")) == ["stood", "sat", "sat"]
-  expect tab.count(css(".logbook li:nth-child(2) svg.sat rect")) == 3
-  expect tab.texts(css(".logbook [aria-current] .count")) == ["2"]
-  expect tab.attribute(css(".logbook li:first-child rect:first-of-type"), "x") == "65"
-  expect tab.attribute(css(".logbook li:first-child rect:last-of-type"), "x") == "310"
+  expect tab.texts(css(".notebook .count")) == ["2", "1", "–"]
+  expect tab.texts(css(".notebook .ending")) == ["stood", "sat", "sat"]
+  expect tab.count(css(".notebook li:nth-child(2) svg.sat rect")) == 3
+  expect tab.texts(css(".notebook [aria-current] .count")) == ["2"]
+  expect tab.attribute(css(".notebook li:first-child rect:first-of-type"), "x") == "65"
+  expect tab.attribute(css(".notebook li:first-child rect:last-of-type"), "x") == "310"
 }
 
 test "an earlier try can be brought back for free" {
@@ -35,7 +35,7 @@ test "the notebook doesn't give away a replay's ending" {
   tab.click("First half")
   tab.click("Replay")
   wait(1s)
-  expect tab.texts(css(".logbook .ending")) == ["sat"]
+  expect tab.texts(css(".notebook .ending")) == ["sat"]
   wait(5s)
-  expect tab.texts(css(".logbook .ending")) == ["stood", "sat"]
+  expect tab.texts(css(".notebook .ending")) == ["stood", "sat"]
 }

@@ -1,11 +1,9 @@
 // What's saved of a notebook. It only says what was tried, and the outcomes are worked out again
 // when it's loaded, so an edited save can't put a false trial or answer in a notebook.
-import json { Json }
-import ./notebook { Notebook, Verdict }
+import ./notebook { Notebook, Verdict, replayed, submitted }
 import ./routine { Routine }
 
 pub data Attempt { tries: List<List<Int>> = [], answer: List<Int>? = none }
-pub Attempt is Json
 
 // What came of checking an answer, and how many tries that took.
 pub data Receipt { verdict: Verdict, cost: Int }
@@ -61,14 +59,9 @@ pub fn Attempt.restore(self, start: Notebook) -> Notebook {
   notebook
 }
 
-// Once a notebook has an answer, that and its tries are final, so a tassel can't be lost.
-spec fn keeps_any_score(before: Notebook, after: Notebook) -> Bool {
-  before.answer is none or after == before
-}
-
 // A move may come from a tab that's behind the save, so it's turned away if there's already an
 // answer, if the routine is now barred as old news, or if it could now cost more than the player
-// was `quoted`.
+// was `quoted`. So once a notebook has an answer, that and its tries are final.
 pub spec fn takes_replay(notebook: Notebook, routine: Routine, quoted: Int) -> Bool {
   notebook.answer is none
     and (notebook.has_seen(routine) or not notebook.is_old_news(routine))
@@ -90,7 +83,6 @@ pub fn Attempt.replay(edit self, start: Notebook, routine: Routine, quoted: Int)
   spec before = (old self).restore(start)
   claim result == takes_replay(before, routine, quoted)
   claim if result { @restore(start) == replayed(before, routine) } else { self == old self }
-  claim keeps_any_score(before, @restore(start))
   claim if result { @restore(start).tries() - before.tries() <= quoted }
 
   var notebook = @restore(start)
@@ -113,7 +105,6 @@ pub fn Attempt.submit(edit self, start: Notebook, routine: Routine, quoted: Int)
     self == old self
   }
 
-  claim keeps_any_score(before, @restore(start))
   claim if result is some(receipt) { 0 <= receipt.cost <= quoted }
 
   var notebook = @restore(start)
@@ -123,19 +114,4 @@ pub fn Attempt.submit(edit self, start: Notebook, routine: Routine, quoted: Int)
   verdict = notebook.submit(routine)
   self = Attempt.of(notebook)
   Receipt { verdict, cost: notebook.tries() - tries_before }
-}
-
-// A claim can't call a method that edits, so it calls these.
-pub fn replayed(take notebook: Notebook, routine: Routine) -> Notebook {
-  notebook.replay(routine)
-  notebook
-}
-
-pub fn submitted(take notebook: Notebook, routine: Routine) -> (Notebook, Verdict) {
-  verdict = notebook.submit(routine)
-  (notebook, verdict)
-}
-
-pub proof fn survives_json(attempt: Attempt) {
-  claim json.try_decode<Attempt>(json.encode(attempt)) == attempt
 }

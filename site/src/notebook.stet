@@ -365,3 +365,14 @@ pub fn Notebook.shortest_sit(self) -> Routine? {
 spec fn Notebook.saw_new_sit(self, routine: Routine) -> Bool {
   @has_seen(routine) and @morning.sits(routine) and not @is_old_news(routine)
 }
+
+// A claim can't call a method that edits, so for `replay` and `submit` it calls these.
+pub fn replayed(take notebook: Notebook, routine: Routine) -> Notebook {
+  notebook.replay(routine)
+  notebook
+}
+
+pub fn submitted(take notebook: Notebook, routine: Routine) -> (Notebook, Verdict) {
+  verdict = notebook.submit(routine)
+  (notebook, verdict)
+}

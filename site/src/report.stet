@@ -1,7 +1,6 @@
 // What the page says about the chosen routine.
-import ./attempt { submitted }
 import ./needs
-import ./notebook { Notebook }
+import ./notebook { Notebook, submitted }
 import ./routine { Position, Routine, Schedule }
 import ./story { Story }
 

@@ -1,9 +1,9 @@
 // All that's saved of a morning: the hunt that's scored, and once that's solved, a second hunt and
 // a practice round.
 import json { Json }
-import ./attempt { Attempt, Receipt, replayed, submitted, takes_answer, takes_replay }
+import ./attempt { Attempt, Receipt, takes_answer, takes_replay }
 import ./morning { Morning, is_answer }
-import ./notebook { Notebook }
+import ./notebook { Notebook, replayed, submitted }
 import ./routine { Routine }
 import ./score { Score }
 import ./search { search_again }
@@ -120,6 +120,8 @@ fn Save.attempt(self, round: Round) -> Attempt {
 
 fn Save.put(edit self, round: Round, attempt: Attempt) {
   match round {
+    // The scored round is only written while it's unsolved, when any other round is from an edited
+    // save. Those are dropped, or they'd come into play as soon as the morning was solved.
     :scored => self = Save { tries: attempt.tries, answer: attempt.answer }
     :second => @second = attempt
     :practice => @practice = attempt

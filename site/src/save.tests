@@ -94,6 +94,12 @@ test "a second hunt is only open on a solved morning with another grudge, and no
   expect save.round(morning) != :second and not save.replay(morning, hat, in_second)
 }
 
+test "rounds that are written into an unsolved save don't come into play once it's solved" {
+  var save = load(`{"practice":{"tries":[[0]]},"second":{"answer":[8,10,12,20,24]}}`)
+  expect save.submit(friday, routine_of([3, 17]), Quote { round: :scored, tries: 3 })?.cost == 3
+  expect json.encode(save) == friday_text and save.is_second_open(friday)
+}
+
 test "taking the offer again keeps its tries, and a win is final" {
   var save = hunting_again()
   expect save.take_offer(friday)
